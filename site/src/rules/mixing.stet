@@ -1,0 +1,66 @@
+// The mixing score: how often neighbors differ in size, as a share of how often they would if the
+// same beads were paired at random. It's worked out from sizes and places alone.
+import math { tau }
+import ./beads { Bead, BeadSize, Point }
+import ./neighbors { Disc }
+
+pub const wedge_count = 90
+
+// A wedge with fewer pairs than this has only a few stray beads in it.
+const fewest_pairs = 30
+
+pub type Percent = Int where 0 <= it <= 100
+
+// The wedges go clockwise from the drum's own x axis. A score is none where there's nothing to mix.
+pub data Reading { overall: Percent?, wedges: List<Percent?> }
+
+// Pairs of neighbors: both small, one of each, and both large.
+type Tally { small: Size = 0, mixed: Size = 0, large: Size = 0 }
+
+fn Tally.total(self) -> Int { @small + @mixed + @large }
+
+fn Tally.add(edit self, a: BeadSize, b: BeadSize) {
+  claim @total() == old @total() + 1
+  claim @mixed == old @mixed + Int(a != b)
+
+  match (a, b) {
+    (:small, :small) => @small += 1
+    (:large, :large) => @large += 1
+    else => @mixed += 1
+  }
+}
+
+// Scores a part of the drum against what chance would give in the whole of it.
+fn score(part: Tally, whole: Tally) -> Percent? {
+  // Beads that are fully sorted never get any credit.
+  claim if part.mixed == 0 { result is none or result == 0 }
+
+  (small_ends, large_ends) = (2 * whole.small + whole.mixed, 2 * whole.large + whole.mixed)
+  by_chance = part.total() * small_ends * large_ends
+  if by_chance == 0 { return none }
+  seen = part.mixed * 2 * whole.total() * whole.total()
+  min(100 * seen / by_chance, 100)
+}
+
+pub fn measure(all: [Bead]) -> Reading {
+  wedge_of_bead = all.map(bead => wedge_of(bead.at))
+  var whole = Tally {}, wedges = List.filled(wedge_count, Tally {})
+  for pair in neighbors.pairs(all.map(bead => Disc { at: bead.at, radius: bead.size.radius })) {
+    (a, b) = (all[pair.first].size, all[pair.second].size)
+    whole.add(a, b)
+    wedges[wedge_of_bead[pair.first]].add(a, b)
+  }
+
+  Reading {
+    overall: score(whole, whole),
+    wedges: wedges.map(wedge => if wedge.total() < fewest_pairs {
+      none
+    } else {
+      score(wedge, whole)
+    }),
+  }
+}
+
+fn wedge_of(at: Point) -> Int {
+  ((at.y.atan2(at.x) / tau).floor_mod(1.0) * F64(wedge_count)).to_int_clamped(0, wedge_count - 1)
+}
