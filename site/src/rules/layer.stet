@@ -1,0 +1,73 @@
+// Finds the sliding layer. It's wherever beads are near open air, or are still moving too fast to
+// lock. All the others are the solid mass, which turns with the drum.
+import math { pi }
+import ./beads { Bead, Point, wall_radius }
+import ./grid { Grid }
+
+// How far the layer reaches from open air. It's a twelfth of the drum's width.
+const depth = 25.0
+
+// How much of the solid mass a sliding bead could touch within one step.
+const footing_depth = 9.0
+
+const locking_speed = 40.0
+
+// A place is open air if beads cover less than this share of the nine cells around it.
+const air_density = 0.3
+
+const cell_size = 3.3
+const cells = Grid(cell_size, ((depth + footing_depth) / cell_size).ceil().to_int_clamped())
+const around = cells.offsets_within(1.5)
+const within_layer = cells.offsets_within(depth / cell_size)
+const within_footing = cells.offsets_within(footing_depth / cell_size)
+
+// The cells along the wall are left out, since the emptiness beyond it isn't air.
+const is_interior = List.filled_by(
+  cells.cell_count(),
+  cell => cells.center_of(cell).length() < wall_radius - cell_size,
+)
+
+// The footing is the top of the solid mass, which the layer slides over.
+pub type Zone = sliding | footing | deep
+
+pub type Layer { is_sliding: List<Bool>, is_in_reach: List<Bool> }
+
+pub fn find(all: [Bead]) -> Layer {
+  var is_sliding = widened(open_air(all), within_layer)
+  for bead in all {
+    is_fast = bead.velocity.length_squared() > locking_speed * locking_speed
+    if is_fast { is_sliding[cells.cell_of(bead.at)] = true }
+  }
+
+  Layer { is_in_reach: widened(is_sliding, within_footing), is_sliding }
+}
+
+pub fn Layer.zone_at(self, at: Point) -> Zone {
+  cell = cells.cell_of(at)
+  if @is_sliding[cell] { :sliding } else if @is_in_reach[cell] { :footing } else { :deep }
+}
+
+fn open_air(all: [Bead]) -> List<Bool> {
+  var covered = List.filled(cells.cell_count(), 0.0)
+  for bead in all {
+    covered[cells.cell_of(bead.at)] += pi * bead.size.radius * bead.size.radius
+  }
+
+  most = air_density * 9.0 * cell_size * cell_size
+  List.filled_by(
+    covered.size,
+    cell => is_interior[cell] and around.sum(offset => covered[cell + offset]) < most,
+  )
+}
+
+// Grows a region by going round its edge with a brush.
+fn widened(region: [Bool], brush: [Int]) -> List<Bool> {
+  var wider: List<Bool> = region
+  for cell, is_in in region {
+    if is_in and around.any(offset => not region[cell + offset]) {
+      for offset in brush { wider[cell + offset] = true }
+    }
+  }
+
+  wider
+}
