@@ -1,0 +1,46 @@
+// The drum and its beads. Other modules can only change a Drum through these methods, so the claims
+// here hold whatever they do, and whatever flow.stet works out.
+import ./beads { Bead, BeadSize, is_inside }
+import ./flow { step_seconds }
+import ./layer
+
+// `angle` is how far the drum has turned clockwise, in radians.
+pub type Drum { pub readonly beads: List<Bead>, pub readonly angle: F64 }
+  // No bead ever gets out through the wall.
+  claim every bead in @beads { is_inside(bead.at) }
+
+pub fn Drum.new(offered: [Bead], angle: F64 = 0.0) -> Drum {
+  Drum { beads: offered.filter(bead => is_inside(bead.at)), angle }
+}
+
+pub fn Drum.count(self, size: BeadSize) -> Int { @beads.count(bead => bead.size == size) }
+
+// Turns the drum for one step, at `spin` radians a second.
+pub fn Drum.turn(edit self, spin: F64) {
+  spec before = old @beads
+
+  // No bead is lost or duplicated, and none changes its size.
+  claim @beads.size == before.size
+  claim every i in 0..before.size { @beads[i].size == before[i].size }
+  claim @count(:small) == old @count(:small) and @count(:large) == old @count(:large)
+
+  // A bead outside the sliding layer keeps exactly its place in the drum.
+  claim every i in 0..before.size {
+    layer.find(before).zone_at(before[i].at) == :sliding or identical(@beads[i].at, before[i].at)
+  }
+
+  zones = layer.find(@beads)
+  sliding = @beads.filter(bead => zones.zone_at(bead.at) == :sliding)
+  footing = @beads.filter(bead => zones.zone_at(bead.at) == :footing)
+  proposed = flow.advance(sliding, footing, @angle, spin)
+
+  var next = 0
+  for edit bead in @beads {
+    bead.velocity = beads.Point.zero()
+    if zones.zone_at(bead.at) != :sliding { continue }
+    if is_inside(proposed[next].at) { bead = Bead { ..proposed[next], size: bead.size } }
+    next += 1
+  }
+
+  @angle += spin * step_seconds
+}

@@ -1,0 +1,58 @@
+import ./beads { direction, point }
+import ./filling { Recipe }
+import ./mixing
+
+fn Drum.run(edit self, steps: Int, spin: F64) {
+  for _ in 0..steps { @turn(spin) }
+}
+
+test "a dropped bead falls straight down, however the drum turns" {
+  spin = each(0.0, 2.0, -2.0)
+  var drum = Drum([Bead { size: :small, at: point(0.0, 0.0) }], angle: 1.0)
+  drum.run(18, spin)
+
+  // Without air, it would fall 49.5 units in these 0.3 seconds.
+  seen = drum.beads[0].at.rotate(direction(drum.angle))
+  expect seen.x.abs() < 0.5 and 47.0 < seen.y < 49.5
+}
+
+test "the surface slides while the mass below it keeps its shape" {
+  start = filling.fill(Recipe { fill: 50, small: 45 }, 1)
+  var drum = Drum(start, angle: 0.5)
+  drum.run(20, 0.2)
+  for i, bead in start {
+    if bead.at.y > 45.0 { expect drum.beads[i] == bead }
+    if bead.at.y < 5.0 and bead.at.x.abs() < 80.0 { expect drum.beads[i].at.x > bead.at.x + 2.0 }
+  }
+}
+
+test "beads that start in the same place come apart" {
+  var drum = Drum(List.filled(2, Bead { size: :large, at: point(0.0, 0.0) }))
+  drum.run(10, 0.0)
+  expect (drum.beads[0].at - drum.beads[1].at).length() > 4.0
+}
+
+test "a spin that isn't a number loses no bead" {
+  var drum = Drum([Bead { size: :small, at: point(3.0, 4.0) }])
+  drum.run(2, each(F64.nan(), F64.infinity()))
+  expect drum.beads == [Bead { size: :small, at: point(3.0, 4.0) }]
+}
+
+test "a drum that stands still doesn't sort its beads" {
+  set_time_limit(120s)
+  var drum = Drum(filling.fill(Recipe { fill: 10, small: 30 }, 1))
+  drum.run(600, 0.0)
+  expect mixing.measure(drum.beads).overall is some(92..=100)
+}
+
+fn Drum.mean_distance(self, size: BeadSize) -> F64 {
+  @beads.filter(bead => bead.size == size).sum(bead => bead.at.length()) / F64(@count(size))
+}
+
+test "turning either way gathers the small beads into a core" {
+  set_time_limit(5m)
+  var drum = Drum(filling.fill(Recipe { fill: 40, small: 35 }, 1))
+  drum.run(1500, each(0.35, -0.35))
+  expect mixing.measure(drum.beads).overall is some(20..=55)
+  expect drum.mean_distance(:small) + 20.0 < drum.mean_distance(:large)
+}

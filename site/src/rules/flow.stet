@@ -1,0 +1,75 @@
+// Moves the beads of the sliding layer through one step.
+import ./beads { Bead, BeadSize, Point, direction }
+import ./contact { Body, tick_seconds }
+import ./neighbors { Disc, Pair }
+
+const ticks_per_step = 8
+const ticks_per_search = 4
+pub const step_seconds = tick_seconds * F64(ticks_per_step)
+
+const gravity = 1100.0
+const air_drag = 0.3
+
+// At this speed a bead moves less than its radius in a tick, so it can't jump over another.
+const top_speed = 400.0
+
+table mobility_of(size: BeadSize) -> F64 {
+  :small => 1.0
+  :large => 1.0 / 3.0
+}
+
+// Where the `loose` beads are a step later, in the same order. The drum starts at `angle`, and
+// turns by `spin` radians a second.
+pub fn advance(loose: [Bead], held: [Bead], angle: F64, spin: F64) -> List<Bead> {
+  var bodies = loose.map(bead => Body {
+    size: bead.size,
+    at: bead.at,
+    before: bead.at - bead.velocity * tick_seconds,
+    mobility: mobility_of(bead.size),
+  })
+
+  for bead in held {
+    bodies.push(Body { size: bead.size, at: bead.at, before: bead.at, mobility: 0.0 })
+  }
+
+  var pairs = List<Pair>()
+  for tick in 0..ticks_per_step {
+    if tick % ticks_per_search == 0 {
+      pairs = neighbors.pairs(bodies.map(body => Disc { at: body.at, radius: body.size.radius }))
+      pairs.retain(pair => pair.first < loose.size)
+    }
+
+    down = direction(-angle - spin * tick_seconds * F64(tick)).perpendicular()
+    for edit body in bodies[..loose.size] { fall(edit body, down, spin) }
+    collide(edit bodies, pairs, down)
+    for edit body in bodies[..loose.size] { body.stay_inside_wall() }
+  }
+
+  bodies[..loose.size].map(body => Bead {
+    size: body.size,
+    at: body.at,
+    velocity: body.moved() / tick_seconds,
+  })
+}
+
+// Places turn with the drum, so a bead feels the centrifugal and Coriolis forces as well as
+// gravity.
+inline fn fall(edit body: Body, down: Point, spin: F64) {
+  var velocity = body.moved() / tick_seconds
+  turning = body.at * (spin * spin) - velocity.perpendicular() * (2.0 * spin)
+  velocity += (down * gravity + turning - velocity * air_drag) * tick_seconds
+  if velocity.length_squared() > top_speed * top_speed { velocity *= top_speed / velocity.length() }
+
+  body.before = body.at
+  body.at += velocity * tick_seconds
+}
+
+fn collide(edit bodies: [Body], pairs: [Pair], down: Point) {
+  for pair in pairs {
+    shift = contact.between(bodies[pair.first], bodies[pair.second], down) else continue
+    (first, second) = (bodies[pair.first].mobility, bodies[pair.second].mobility)
+    share = first / (first + second)
+    bodies[pair.first].at += shift * share
+    bodies[pair.second].at -= shift * (1.0 - share)
+  }
+}
