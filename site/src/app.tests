@@ -1,0 +1,66 @@
+import test_tabs { BrowserTab, TestColor, css, open_blank_tab, open_tab, wait }
+import ./rules/beads { Point, direction, point }
+
+with test_tabs
+
+fn open_drum() -> BrowserTab {
+  tab = open_blank_tab()
+  tab.add_gpu()
+  tab.resize(900, 570)
+  tab.visit("/")
+  wait(50ms)
+  tab
+}
+
+// Lets time pass, and only draws the end of it.
+fn run_for(tab: BrowserTab, time: Duration) {
+  tab.set_gpu_drawing(false)
+  wait(time)
+  tab.set_gpu_drawing(true)
+  wait(40ms)
+}
+
+// The canvas's shorter side shows 380 of the world's units, with the axle in the middle.
+fn pixel_of(tab: BrowserTab, at: Point) -> Point {
+  box = tab.bounding_box(css("canvas"))
+  point(box.width, box.height) / 2.0 + at * (min(box.width, box.height) / 380.0)
+}
+
+fn color_at(tab: BrowserTab, at: Point) -> TestColor {
+  pixel = pixel_of(tab, at)
+  tab.color_at(css("canvas"), pixel.x, pixel.y)
+}
+
+// Twenty colors, from a few beads' widths around a place.
+fn colors_near(tab: BrowserTab, at: Point) -> List<TestColor> {
+  List.filled_by(20, k => color_at(tab, at + direction(F64(k) * 2.4) * (F64(k) * 0.4)))
+}
+
+fn is_gold(color: TestColor) -> Bool { Int(color.r) > Int(color.b) + 40 and color.g > color.b }
+fn is_blue(color: TestColor) -> Bool { Int(color.b) > Int(color.r) + 40 and color.b > color.g }
+fn is_dark(color: TestColor) -> Bool { max(color.r, max(color.g, color.b)) < 75 }
+
+test "the first picture has both sizes of bead below, air above, and a rim around them" {
+  set_time_limit(3m)
+  tab = open_drum()
+  bed = colors_near(tab, point(0.0, 80.0))
+  expect bed.count(is_gold) >= 4 and bed.count(is_blue) >= 4
+  expect colors_near(tab, point(0.0, -80.0)).all(is_dark)
+  expect is_gold(color_at(tab, point(0.0, -153.0)))
+
+  // The drum turns clockwise, so the bed is higher on the left.
+  expect colors_near(tab, point(-110.0, -20.0)).any(is_blue)
+  expect colors_near(tab, point(110.0, -20.0)).all(is_dark)
+}
+
+test "the picture comes back after the GPU is lost" {
+  set_time_limit(3m)
+  tab = open_drum()
+  tab.lose_gpu(missing_for: 1s)
+  run_for(tab, 2100ms)
+  expect colors_near(tab, point(0.0, 80.0)).any(is_blue)
+}
+
+test "a browser with no GPU is told so" {
+  expect open_tab("/").is_visible("This page needs WebGPU.")
+}

@@ -1,0 +1,37 @@
+// The page's way in to the rules. It runs as Wasm, which is three times as fast as JavaScript here.
+import shading { Vec2, random }
+import ./rules/beads { direction }
+import ./rules/drum { Drum }
+import ./rules/filling { Recipe }
+
+// A new bed is tilted this far, so that it starts to slide at once.
+const starting_angle = 0.25
+
+// A bead as the viewer sees it, so `at` doesn't turn with the drum. `tone` is a random number from
+// 0.0 to 1.0 that stays with the bead.
+pub data BeadView { at: Vec2, radius: F32, speed: F32, tone: F32 }
+
+pub data Snapshot { angle: F64, beads: List<BeadView> }
+
+pub unique type Engine { drum: Drum }
+
+export fn Engine.new(recipe: Recipe, seed: Int) -> Engine {
+  Engine { drum: Drum(filling.fill(recipe, seed), angle: starting_angle) }
+}
+
+export fn Engine.step(edit self, spin: F64) { @drum.turn(spin) }
+
+export fn Engine.snapshot(self) -> Snapshot {
+  turn = direction(@drum.angle)
+  views = List.filled_by(@drum.beads.size, i => {
+    bead = @drum.beads[i]
+    BeadView {
+      at: bead.at.rotate(turn).to_f32(),
+      radius: F32(bead.size.radius),
+      speed: F32(bead.velocity.length()),
+      tone: random(i),
+    }
+  })
+
+  Snapshot { angle: @drum.angle, beads: views }
+}

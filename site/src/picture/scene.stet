@@ -1,0 +1,31 @@
+// Draws the whole picture, from back to front.
+import browser
+import gpu
+import graphics
+import shading { black, srgb }
+import ../engine { Snapshot }
+import ./glass
+import ./housing
+import ./stage { Stage }
+
+const saffron = srgb(0xffb52e)
+const lapis = srgb(0x2458c4)
+
+pub fn draw(canvas: HTMLCanvasElement, snapshot: Snapshot) {
+  frame = graphics.Frame.new(canvas)
+  stage = Stage(F64(frame.width), F64(frame.height), snapshot.angle)
+  frame.render_to_screen(black, (edit pass) => {
+    pass.camera = stage.camera
+    pass.fill(pixel => housing.backdrop(pixel.position_2d(), stage))
+    pass.draw_quads(
+      gpu.Buffer.of(snapshot.beads),
+      :alpha,
+      bead => glass.quad(bead, stage),
+      (pixel, bead) => {
+        color = if bead.radius > 1.5 { lapis } else { saffron }
+        glass.color_at(pixel.position_2d(), bead, color, stage)
+      },
+    )
+    pass.fill_with_alpha(:alpha, pixel => housing.rim(pixel.position_2d(), stage))
+  })
+}
