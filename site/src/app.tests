@@ -1,3 +1,4 @@
+import math { tau }
 import test_tabs { BrowserTab, TestColor, css, open_blank_tab, open_tab, wait }
 import ./rules/beads { Point, direction, point }
 
@@ -63,4 +64,30 @@ test "the picture comes back after the GPU is lost" {
 
 test "a browser with no GPU is told so" {
   expect open_tab("/").is_visible("This page needs WebGPU.")
+}
+
+fn is_green(color: TestColor) -> Bool { Int(color.g) > Int(color.r) + 60 and color.g > color.b }
+
+fn shown_score(tab: BrowserTab) -> Int {
+  tab.texts(css(".score strong"))[0].cut('%').0.to_int() else panic("there's no score")
+}
+
+// The gauge runs clockwise over 0.86 of a turn, and has its middle at the top.
+fn on_gauge(percent: Int) -> Point { direction((F64(percent - 50) * 0.0086 - 0.25) * tau) * 179.0 }
+
+// A few degrees of the ring's bars, at half of their full length.
+fn bars_near(tab: BrowserTab, angle: F64) -> List<TestColor> {
+  List.filled_by(8, k => color_at(tab, direction(angle + F64(k) * 0.01) * 166.0))
+}
+
+test "a fresh blend lights the whole gauge, and the bars beside the beads" {
+  set_time_limit(3m)
+  tab = open_drum()
+  run_for(tab, 600ms)
+  expect shown_score(tab) >= 97 and tab.is_visible("Blended")
+  expect [2, 50, 94].all(percent => is_green(color_at(tab, on_gauge(percent))))
+
+  // The bars have turned with the bed, so they're lit just above nine o'clock and not below three.
+  expect bars_near(tab, 0.25 * tau).any(is_green) and bars_near(tab, 0.52 * tau).any(is_green)
+  expect bars_near(tab, 0.75 * tau).all(is_dark) and bars_near(tab, 0.97 * tau).all(is_dark)
 }

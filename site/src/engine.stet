@@ -3,6 +3,7 @@ import shading { Vec2, random }
 import ./rules/beads { direction }
 import ./rules/drum { Drum }
 import ./rules/filling { Recipe }
+import ./rules/mixing { Reading }
 
 // A new bed is tilted this far, so that it starts to slide at once.
 const starting_angle = 0.25
@@ -20,6 +21,8 @@ export fn Engine.new(recipe: Recipe, seed: Int) -> Engine {
 }
 
 export fn Engine.step(edit self, spin: F64) { @drum.turn(spin) }
+
+export fn Engine.measure(self) -> Reading { mixing.measure(@drum.beads) }
 
 export fn Engine.snapshot(self) -> Snapshot {
   turn = direction(@drum.angle)

@@ -6,12 +6,13 @@ import shading { black, srgb }
 import ../engine { Snapshot }
 import ./glass
 import ./housing
+import ./ring { Ring }
 import ./stage { Stage }
 
 const saffron = srgb(0xffb52e)
 const lapis = srgb(0x2458c4)
 
-pub fn draw(canvas: HTMLCanvasElement, snapshot: Snapshot) {
+pub fn draw(canvas: HTMLCanvasElement, snapshot: Snapshot, ring: Ring) {
   frame = graphics.Frame.new(canvas)
   stage = Stage(F64(frame.width), F64(frame.height), snapshot.angle)
   frame.render_to_screen(black, (edit pass) => {
@@ -27,5 +28,6 @@ pub fn draw(canvas: HTMLCanvasElement, snapshot: Snapshot) {
       },
     )
     pass.fill_with_alpha(:alpha, pixel => housing.rim(pixel.position_2d(), stage))
+    ring.draw(edit pass, stage)
   })
 }

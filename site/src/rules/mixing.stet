@@ -6,6 +6,9 @@ import ./neighbors { Disc }
 
 pub const wedge_count = 90
 
+// Near the axle a wedge is narrower than a bead, so the beads there only count toward the whole.
+const hub_radius = 45.0
+
 // A wedge with fewer pairs than this has only a few stray beads in it.
 const fewest_pairs = 30
 
@@ -48,19 +51,31 @@ pub fn measure(all: [Bead]) -> Reading {
   for pair in neighbors.pairs(all.map(bead => Disc { at: bead.at, radius: bead.size.radius })) {
     (a, b) = (all[pair.first].size, all[pair.second].size)
     whole.add(a, b)
-    wedges[wedge_of_bead[pair.first]].add(a, b)
+    if wedge_of_bead[pair.first] is some(wedge) { wedges[wedge].add(a, b) }
   }
 
   Reading {
     overall: score(whole, whole),
-    wedges: wedges.map(wedge => if wedge.total() < fewest_pairs {
-      none
-    } else {
-      score(wedge, whole)
-    }),
+    wedges: List.filled_by(wedge_count, i => score_wedge(wedges, i, whole)),
   }
 }
 
-fn wedge_of(at: Point) -> Int {
+// One wedge has too few pairs for a steady score, so it's pooled with those on either side.
+fn score_wedge(wedges: [Tally], index: Int, whole: Tally) -> Percent? {
+  if wedges[index].total() < fewest_pairs { return none }
+
+  var pooled = Tally {}
+  for near in index - 1..=index + 1 {
+    wedge = wedges[near.floor_mod(wedge_count)]
+    pooled.small += wedge.small
+    pooled.mixed += wedge.mixed
+    pooled.large += wedge.large
+  }
+
+  score(pooled, whole)
+}
+
+fn wedge_of(at: Point) -> Int? {
+  if at.length_squared() < hub_radius * hub_radius { return none }
   ((at.y.atan2(at.x) / tau).floor_mod(1.0) * F64(wedge_count)).to_int_clamped(0, wedge_count - 1)
 }

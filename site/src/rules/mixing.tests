@@ -36,8 +36,6 @@ test "each wedge is scored by the beads that are in it" {
   bed.retain(bead => bead.at.x > 0.0 or bead.size == :small)
   wedges = measure(bed).wedges
   expect wedges[5..20].all(wedge => wedge is some(70..=100))
-
-  // Near the axle, the wedges before these are within reach of a large bead on the right.
-  expect wedges[28..40].all(wedge => wedge == 0)
+  expect wedges[25..40].all(wedge => wedge == 0)
   expect wedges[45..].all(wedge => wedge is none)
 }
