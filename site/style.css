@@ -13,3 +13,22 @@ canvas { position: absolute; width: 100%; height: 100%; }
 .score { position: absolute; inset: calc(50% + 45.4cqmin) 0 auto; margin: 0; display: flex; justify-content: center; align-items: baseline; gap: 1.2cqmin; line-height: 1; pointer-events: none; }
 .score strong { font: 3.6cqmin/1 var(--font-heading); font-variant-numeric: lining-nums tabular-nums; }
 .score span { font-size: max(1.8cqmin, 10px); letter-spacing: 0.12em; color: var(--muted-foreground); }
+
+aside { display: flex; flex-direction: column; gap: 0.8rem; width: 22rem; padding: 1.1rem 1.3rem; overflow-y: auto; background: #12161e; border-left: 1px solid #222936; }
+aside h1 { font-size: 1.65rem; font-weight: 400; color: #f1cf8e; }
+aside h2 { font-size: 1.1rem; font-weight: 400; color: #f1cf8e; }
+aside section { display: grid; gap: 0.45rem; padding-top: 0.7rem; border-top: 1px solid #222936; }
+aside header { display: flex; justify-content: space-between; align-items: baseline; }
+aside header span, aside p { font-size: 0.82rem; color: var(--muted-foreground); font-variant-numeric: tabular-nums; }
+
+.slider { grid-template-columns: 3rem minmax(0, 1fr) 4.2rem; align-items: center; font-weight: 400; }
+.slider span { text-align: end; color: var(--muted-foreground); font-variant-numeric: tabular-nums; }
+.buttons { display: flex; gap: 0.35rem; }
+.buttons button { flex: auto; min-height: 2rem; padding: 0 0.4rem; font-size: 0.82rem; font-weight: 400; }
+.buttons button[aria-pressed="true"] { color: #ffd98f; border-color: #b98a3a; background: #e0a4401f; }
+
+@media (max-aspect-ratio: 1/1) {
+  main { flex-direction: column; }
+  .stage { flex: none; height: min(104vw, 60dvh); }
+  aside { flex: 1; width: auto; border-left: none; }
+}

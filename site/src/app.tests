@@ -91,3 +91,49 @@ test "a fresh blend lights the whole gauge, and the bars beside the beads" {
   expect bars_near(tab, 0.25 * tau).any(is_green) and bars_near(tab, 0.52 * tau).any(is_green)
   expect bars_near(tab, 0.75 * tau).all(is_dark) and bars_near(tab, 0.97 * tau).all(is_dark)
 }
+
+fn census(tab: BrowserTab) -> Text { tab.texts(css(".census"))[0] }
+
+fn is_turning(tab: BrowserTab) -> Bool {
+  run_for(tab, 200ms)
+  before = colors_near(tab, point(0.0, 110.0))
+  run_for(tab, 100ms)
+  colors_near(tab, point(0.0, 110.0)) != before
+}
+
+test "the sliders choose the beads, and layers put the small ones on top" {
+  set_time_limit(3m)
+  tab = open_drum()
+  expect census(tab) == "5,011 small, 1,265 large"
+  tab.type("Fill", "40")
+  tab.type("Small beads' share", "50")
+  tab.click("Refill in layers")
+  run_for(tab, 600ms)
+  expect census(tab) == "4,050 small, 836 large"
+  expect colors_near(tab, point(0.0, 50.0)).count(is_gold) >= 12
+  expect colors_near(tab, point(0.0, 120.0)).count(is_blue) >= 12
+  expect shown_score(tab) < 10 and tab.is_visible("Sorted")
+  expect is_dark(color_at(tab, on_gauge(20))) and not is_dark(color_at(tab, on_gauge(0)))
+}
+
+test "the drum stops when it's paused, or when its speed is zero" {
+  set_time_limit(3m)
+  tab = open_drum()
+  tab.click("Pause")
+  expect not is_turning(tab)
+  tab.click("Pause")
+  expect is_turning(tab)
+  tab.type("Speed", "0")
+  expect tab.is_visible("0.0 rpm") and not is_turning(tab)
+}
+
+// Without Hurry, the bed would only just have come level.
+test "in reverse the bed climbs the other wall, and Hurry gets it there sooner" {
+  set_time_limit(3m)
+  tab = open_drum()
+  tab.click("Reverse")
+  tab.click("Hurry")
+  run_for(tab, 1300ms)
+  expect colors_near(tab, point(110.0, -35.0)).any(is_blue)
+  expect colors_near(tab, point(-110.0, -15.0)).all(is_dark)
+}

@@ -14,6 +14,9 @@ pub data BeadView { at: Vec2, radius: F32, speed: F32, tone: F32 }
 
 pub data Snapshot { angle: F64, beads: List<BeadView> }
 
+pub data Census { small: Int = 0, large: Int = 0 }
+pub data Report { mixing: Reading = Reading {}, census: Census = Census {} }
+
 pub unique type Engine { drum: Drum }
 
 export fn Engine.new(recipe: Recipe, seed: Int) -> Engine {
@@ -22,7 +25,12 @@ export fn Engine.new(recipe: Recipe, seed: Int) -> Engine {
 
 export fn Engine.step(edit self, spin: F64) { @drum.turn(spin) }
 
-export fn Engine.measure(self) -> Reading { mixing.measure(@drum.beads) }
+export fn Engine.report(self) -> Report {
+  Report {
+    mixing: mixing.measure(@drum.beads),
+    census: Census { small: @drum.count(:small), large: @drum.count(:large) },
+  }
+}
 
 export fn Engine.snapshot(self) -> Snapshot {
   turn = direction(@drum.angle)

@@ -1,59 +1,50 @@
-// Runs the drum: it takes 60 steps a second, and draws on each frame.
+// The drum at work. It follows the panel's settings, and has what the picture needs.
 import browser
-import gpu
-import graphics
-import ./engine { Engine }
+import ./engine { Engine, Report }
+import ./panel/hopper { Batch }
 import ./picture/ring { Ring }
 import ./picture/scene
-import ./rules/filling { Recipe }
 import ./rules/flow { step_seconds }
-import ./rules/mixing { Reading }
 
-const steps_per_reading = 12
+const beats_per_report = 12
 
-pub var reading = Reading { overall: none, wedges: [] }
-var screen: HTMLCanvasElement? = none
-pub var has_gpu: Bool? = none
+// The motor changes its spin by at most this much in a step, so that it starts and stops smoothly.
+const spin_change = 0.03
 
-// A browser may take its GPU away, as after a long sleep, and then have none for a while.
-task find_gpu {
-  loop {
-    @has_gpu = await gpu.start()
-    if @has_gpu == true {
-      await gpu.lost()
-      @has_gpu = none
-    }
-
-    await sleep(2s)
-  }
+pub type Machine {
+  engine: Engine,
+  batch: Batch,
+  ring: Ring = Ring(),
+  spin: F64 = 0.0,
+  beats: Int = 0,
+  pub readonly report: Report,
 }
 
-pub fn draw_on(canvas: HTMLCanvasElement) { @screen = canvas }
+pub fn Machine.new(batch: Batch) -> Machine {
+  filled = Engine(batch.recipe, batch.seed)
+  Machine { report: filled.report(), engine: filled, batch }
+}
 
-// The beads are kept on the CPU, so they only pause while there's no GPU.
-task play {
-  var drum = Engine(Recipe { fill: 56, small: 45 }, 1)
-  @reading = drum.measure()
-  var ring = Ring(), steps = 0
-  var last_frame = await Window.next_frame(), unspent = step_seconds / 4.0
-  loop {
-    now = await Window.next_frame()
+// Refills the drum, unless this is the batch that it has already.
+pub fn Machine.load(edit self, batch: Batch) {
+  if batch == @batch { return }
+  @batch = batch
+  @engine = Engine(batch.recipe, batch.seed)
+  @report = @engine.report()
+}
 
-    // The gap is limited, so a computer that can't keep up runs in slow motion.
-    unspent = min(unspent + (now - last_frame) / 1000.0, 2.25 * step_seconds)
-    last_frame = now
-    canvas = @screen else continue
-    if @has_gpu != true { continue }
-
-    while unspent >= step_seconds {
-      drum.step(0.175)
-      unspent -= step_seconds
-      steps += 1
-      if steps % steps_per_reading == 0 { @reading = drum.measure() }
-      ring.follow(@reading, step_seconds)
-    }
-
-    graphics.resize_to_display(canvas)
-    scene.draw(canvas, drum.snapshot(), ring)
+// A sixtieth of a second passes for the viewer, in which the drum takes `steps` steps.
+pub fn Machine.beat(edit self, steps: Int, wanted_spin: F64) {
+  for _ in 0..steps {
+    @spin += (wanted_spin - @spin).clamp(-spin_change, spin_change)
+    @engine.step(@spin)
   }
+
+  @beats += 1
+  if @beats % beats_per_report == 0 { @report = @engine.report() }
+  @ring.follow(@report.mixing, step_seconds)
+}
+
+pub fn Machine.draw(self, canvas: HTMLCanvasElement) {
+  scene.draw(canvas, @engine.snapshot(), @ring)
 }

@@ -15,7 +15,7 @@ const fewest_pairs = 30
 pub type Percent = Int where 0 <= it <= 100
 
 // The wedges go clockwise from the drum's own x axis. A score is none where there's nothing to mix.
-pub data Reading { overall: Percent?, wedges: List<Percent?> }
+pub data Reading { overall: Percent? = none, wedges: List<Percent?> = [] }
 
 // Pairs of neighbors: both small, one of each, and both large.
 type Tally { small: Size = 0, mixed: Size = 0, large: Size = 0 }

@@ -1,5 +1,5 @@
 // The mixing score, in words.
-import ./rules/mixing { Percent }
+import ../rules/mixing { Percent }
 
 pub const blended_percent = 70
 

@@ -1,0 +1,61 @@
+// What the drum is filled with.
+import icons { Icon }
+import ../engine { Census }
+import ../rules/filling { FillPercent, Recipe, SharePercent }
+
+// Each batch has a new seed, so the same recipe is shuffled differently each time.
+pub data Batch { recipe: Recipe, seed: Int }
+
+var fill: FillPercent = 55
+var small: SharePercent = 45
+
+pub var batch = Batch { recipe: Recipe { fill: @fill, small: @small }, seed: 1 }
+
+fn refill(is_layered: Bool = false) {
+  @batch = Batch {
+    recipe: Recipe { fill: @fill, small: @small, is_layered },
+    seed: @batch.seed + 1,
+  }
+}
+
+pub view Controls(census: Census) {
+  <section>
+    <header>
+      <h2>"Beads"</h2>
+      <span class="census">
+        "{census.small.with_commas()} small, {census.large.with_commas()} large"
+      </span>
+    </header>
+    <label class="slider">
+      "Fill"
+      <input
+        type="range"
+        aria-label="Fill"
+        min="10"
+        max="85"
+        value={edit @fill}
+        on.change={refill()}
+      />
+      <span>"{@fill}%"</span>
+    </label>
+    <label class="slider">
+      "Small"
+      <input
+        type="range"
+        aria-label="Small beads' share"
+        min="10"
+        max="90"
+        step="5"
+        value={edit @small}
+        on.change={refill()}
+      />
+      <span>"{@small}%"</span>
+    </label>
+    <div class="buttons">
+      <button on.click={refill()}><Icon name={icons.shuffle}/>"Refill blended"</button>
+      <button on.click={refill(is_layered: true)}>
+        <Icon name={icons.layers}/>"Refill in layers"
+      </button>
+    </div>
+  </section>
+}
