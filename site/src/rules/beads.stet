@@ -1,5 +1,6 @@
 // Beads, and the space that they live in. Lengths are in radii of a small bead. A place is measured
 // from the axle and turns with the drum, so a bead that only rides along keeps its place.
+import math { pi }
 import vectors
 
 pub type Point = vectors.Vec2<F64>
@@ -10,6 +11,8 @@ pub table BeadSize | radius: F64 {
   small            | 1.0
   large            | 2.2
 }
+
+pub fn BeadSize.area(self) -> F64 { pi * self.radius * self.radius }
 
 // A bead has no color. The picture chooses one, so no rule can depend on it.
 pub data Bead { size: BeadSize, at: Point, velocity: Point = Point.zero() }

@@ -15,8 +15,8 @@ pub fn Drum.new(offered: [Bead], angle: F64 = 0.0) -> Drum {
 
 pub fn Drum.count(self, size: BeadSize) -> Int { @beads.count(bead => bead.size == size) }
 
-// Turns the drum for one step, at `spin` radians a second.
-pub fn Drum.turn(edit self, spin: F64) {
+// Turns the drum for one step, at `spin` radians a second. `pegs` are those of its paddles.
+pub fn Drum.turn(edit self, spin: F64, pegs: [Bead] = []) {
   spec before = old @beads
 
   // No bead is lost or duplicated, and none changes its size.
@@ -26,12 +26,14 @@ pub fn Drum.turn(edit self, spin: F64) {
 
   // A bead outside the sliding layer keeps exactly its place in the drum.
   claim every i in 0..before.size {
-    layer.find(before).zone_at(before[i].at) == :sliding or identical(@beads[i].at, before[i].at)
+    layer.find(before, pegs).zone_at(before[i].at) == :sliding
+      or identical(@beads[i].at, before[i].at)
   }
 
-  zones = layer.find(@beads)
+  zones = layer.find(@beads, pegs)
   sliding = @beads.filter(bead => zones.zone_at(bead.at) == :sliding)
   footing = @beads.filter(bead => zones.zone_at(bead.at) == :footing)
+    + pegs.filter(peg => zones.zone_at(peg.at) != :deep)
   proposed = flow.advance(sliding, footing, @angle, spin)
 
   var next = 0

@@ -1,9 +1,10 @@
 import ./beads { direction, point }
 import ./filling { Recipe }
 import ./mixing
+import ./paddles { Paddle, pegs_of }
 
-fn Drum.run(edit self, steps: Int, spin: F64) {
-  for _ in 0..steps { @turn(spin) }
+fn Drum.run(edit self, steps: Int, spin: F64, pegs: [Bead] = []) {
+  for _ in 0..steps { @turn(spin, pegs) }
 }
 
 test "a dropped bead falls straight down, however the drum turns" {
@@ -55,4 +56,33 @@ test "turning either way gathers the small beads into a core" {
   drum.run(1500, each(0.35, -0.35))
   expect mixing.measure(drum.beads).overall is some(20..=55)
   expect drum.mean_distance(:small) + 20.0 < drum.mean_distance(:large)
+}
+
+test "a paddle holds up the beads that fall on it" {
+  shelf = Paddle(point(0.1, 0.0)).repeated(2)
+  var drum = Drum(List.filled_by(200, k => Bead {
+    size: if k % 3 == 0 { :large } else { :small },
+    at: point(F64(k % 20) * 5.1 - 50.0, F64(k / 20) * 5.0 - 135.0),
+  }))
+
+  drum.run(90, 0.0, pegs_of(shelf))
+  expect drum.beads.count(bead => bead.at.y > 0.0) == 0
+}
+
+test "a buried paddle leaves the solid mass solid" {
+  start = filling.fill(Recipe { fill: 50, small: 45 }, 1)
+    .filter(bead => bead.at.y < 70.0 or bead.at.x.abs() > 2.0 + bead.size.radius)
+  var drum = Drum(start)
+  drum.run(5, 0.2, pegs_of([Paddle(point(0.0, 70.0))]))
+  for i, bead in start {
+    if bead.at.y > 45.0 { expect drum.beads[i] == bead }
+  }
+}
+
+// These are the beads and the speed that make a core in a bare drum.
+test "scoops keep the beads blended" {
+  set_time_limit(5m)
+  var drum = Drum(filling.fill(Recipe { fill: 40, small: 35 }, 1))
+  drum.run(1500, 0.35, pegs_of(paddles.scoops()))
+  expect (mixing.measure(drum.beads).overall else 0) >= 70
 }

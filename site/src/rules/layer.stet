@@ -1,6 +1,5 @@
 // Finds the sliding layer. It's wherever beads are near open air, or are still moving too fast to
 // lock. All the others are the solid mass, which turns with the drum.
-import math { pi }
 import ./beads { Bead, Point, wall_radius }
 import ./grid { Grid }
 
@@ -32,8 +31,8 @@ pub type Zone = sliding | footing | deep
 
 pub type Layer { is_sliding: List<Bool>, is_in_reach: List<Bool> }
 
-pub fn find(all: [Bead]) -> Layer {
-  var is_sliding = widened(open_air(all), within_layer)
+pub fn find(all: [Bead], pegs: [Bead] = []) -> Layer {
+  var is_sliding = widened(open_air(all, pegs), within_layer)
   for bead in all {
     is_fast = bead.velocity.length_squared() > locking_speed * locking_speed
     if is_fast { is_sliding[cells.cell_of(bead.at)] = true }
@@ -47,11 +46,10 @@ pub fn Layer.zone_at(self, at: Point) -> Zone {
   if @is_sliding[cell] { :sliding } else if @is_in_reach[cell] { :footing } else { :deep }
 }
 
-fn open_air(all: [Bead]) -> List<Bool> {
+fn open_air(all: [Bead], pegs: [Bead]) -> List<Bool> {
   var covered = List.filled(cells.cell_count(), 0.0)
-  for bead in all {
-    covered[cells.cell_of(bead.at)] += pi * bead.size.radius * bead.size.radius
-  }
+  for bead in all { covered[cells.cell_of(bead.at)] += bead.size.area() }
+  for peg in pegs { covered[cells.cell_of(peg.at)] += peg.size.area() }
 
   most = air_density * 9.0 * cell_size * cell_size
   List.filled_by(
