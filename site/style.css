@@ -6,12 +6,12 @@ html, body, main { background: #0d1016; }
 main { display: flex; height: 100dvh; }
 
 .stage { position: relative; flex: 1; container-type: size; }
-canvas { position: absolute; width: 100%; height: 100%; }
+canvas { position: absolute; width: 100%; height: 100%; touch-action: none; cursor: crosshair; }
 .no-gpu { position: absolute; inset: 45% 0 auto; text-align: center; }
 
 /* The score sits in the gap at the bottom of the ring, which scales with the stage's shorter side. */
-.score { position: absolute; inset: calc(50% + 45.4cqmin) 0 auto; margin: 0; display: flex; justify-content: center; align-items: baseline; gap: 1.2cqmin; line-height: 1; pointer-events: none; }
-.score strong { font: 3.6cqmin/1 var(--font-heading); font-variant-numeric: lining-nums tabular-nums; }
+.score { position: absolute; inset: calc(50% + 45.9cqmin) 0 auto; margin: 0; display: flex; justify-content: center; align-items: baseline; gap: 1.2cqmin; line-height: 1; pointer-events: none; }
+.score strong { font: 3.4cqmin/1 var(--font-heading); font-variant-numeric: lining-nums tabular-nums; }
 .score span { font-size: max(1.8cqmin, 10px); letter-spacing: 0.12em; color: var(--muted-foreground); }
 
 aside { display: flex; flex-direction: column; gap: 0.8rem; width: 22rem; padding: 1.1rem 1.3rem; overflow-y: auto; background: #12161e; border-left: 1px solid #222936; }
@@ -22,6 +22,7 @@ aside header { display: flex; justify-content: space-between; align-items: basel
 aside header span, aside p { font-size: 0.82rem; color: var(--muted-foreground); font-variant-numeric: tabular-nums; }
 
 .slider { grid-template-columns: 3rem minmax(0, 1fr) 4.2rem; align-items: center; font-weight: 400; }
+.slider > * { grid-column: auto; }
 .slider span { text-align: end; color: var(--muted-foreground); font-variant-numeric: tabular-nums; }
 .buttons { display: flex; gap: 0.35rem; }
 .buttons button { flex: auto; min-height: 2rem; padding: 0 0.4rem; font-size: 0.82rem; font-weight: 400; }

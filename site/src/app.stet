@@ -5,9 +5,12 @@ import graphics
 import site
 import ./engine { Report }
 import ./machine { Machine }
+import ./panel/hand
 import ./panel/hopper
 import ./panel/motor
 import ./panel/score { Score }
+import ./panel/workshop
+import ./picture/scene { Choices }
 import ./rules/flow { step_seconds }
 
 const config = site.Config { wasm: ["site/src/engine"] }
@@ -15,6 +18,7 @@ const config = site.Config { wasm: ["site/src/engine"] }
 var screen: HTMLCanvasElement? = none
 var has_gpu: Bool? = none
 var report = Report {}
+var angle = 0.0
 
 // A browser may take its GPU away, as after a long sleep, and then have none for a while.
 task find_gpu {
@@ -42,16 +46,31 @@ task play {
     canvas = @screen else continue
     if @has_gpu != true { continue }
 
-    drum.load(hopper.batch)
     while unspent >= step_seconds {
-      drum.beat(motor.pace, motor.spin)
+      advance(edit drum)
       unspent -= step_seconds
     }
 
-    @report = drum.report
-    graphics.resize_to_display(canvas)
-    drum.draw(canvas)
+    show(drum, canvas)
   }
+}
+
+fn advance(edit drum: Machine) {
+  drum.load(hopper.batch)
+  drum.fit(workshop.fitted)
+
+  // Time stands still while a paddle is drawn, so that it comes out in the shape of the stroke.
+  drum.beat(if workshop.sketched.is_empty() { motor.pace } else { 0 }, motor.spin)
+}
+
+fn show(drum: Machine, canvas: HTMLCanvasElement) {
+  @report = drum.report
+  @angle = drum.angle()
+  graphics.resize_to_display(canvas)
+  drum.draw(canvas, Choices {
+    paddles: workshop.fitted + workshop.sketched,
+    preview: hand.preview(@angle),
+  })
 }
 
 view Page() {
@@ -59,8 +78,13 @@ view Page() {
     <div class="stage">
       <canvas
         role="img"
-        aria-label="A turning drum of large and small beads."
+        aria-label="A turning drum of large and small beads. Drag in it to draw a paddle."
         on.mount={@screen = element}
+        on.pointerdown={hand.press(event, @angle)}
+        on.pointermove={hand.move(event, @angle)}
+        on.pointerup={hand.release(event)}
+        on.pointercancel={hand.cancel(event)}
+        on.pointerleave={hand.leave()}
       ></canvas>
       if @has_gpu == true { <Score percent={@report.mixing.overall}/> }
       if @has_gpu == false { <p class="no-gpu" role="alert">"This page needs WebGPU."</p> }
@@ -71,6 +95,7 @@ view Page() {
         <p>"Tumbling sorts these beads by size. Can you keep them blended?"</p>
       </hgroup>
       <motor.Controls/>
+      <workshop.Controls/>
       <hopper.Controls census={@report.census}/>
     </aside>
   </main>

@@ -137,3 +137,64 @@ test "in reverse the bed climbs the other wall, and Hurry gets it there sooner" 
   expect colors_near(tab, point(110.0, -35.0)).any(is_blue)
   expect colors_near(tab, point(-110.0, -15.0)).all(is_dark)
 }
+
+fn is_silver(color: TestColor) -> Bool {
+  color.g > 140 and (Int(color.r) - Int(color.b)).abs() < 25
+}
+
+fn point_at(tab: BrowserTab, at: Point) {
+  pixel = pixel_of(tab, at)
+  tab.point_at(css("canvas"), pixel.x, pixel.y)
+}
+
+test "a stroke makes a paddle and its copies, which turn with the drum and can be undone" {
+  set_time_limit(3m)
+  tab = open_drum()
+  tab.type("Copies", "2")
+  point_at(tab, point(0.0, -100.0))
+  tab.pointer_down()
+  expect not is_turning(tab)
+  point_at(tab, point(50.0, -100.0))
+  wait(20ms)
+  on_paddles = [point(0.0, -130.0), point(30.0, -100.0), point(0.0, 130.0), point(-30.0, 100.0)]
+  expect on_paddles.all(at => is_silver(color_at(tab, at)))
+  expect is_dark(color_at(tab, point(-30.0, -100.0)))
+
+  // At 1.7 turns a minute, the drum turns by 0.178 radians in a second.
+  tab.pointer_up()
+  run_for(tab, 960ms)
+  carried = point(0.0, -130.0).rotate(direction(0.178))
+  expect is_silver(color_at(tab, carried)) and tab.is_visible("2 fitted")
+
+  tab.click("Pause")
+  tab.click("Undo")
+  wait(20ms)
+  expect is_dark(color_at(tab, carried)) and tab.is_disabled("Undo")
+}
+
+test "scoops carry beads to the top of the drum, even after a refill" {
+  set_time_limit(3m)
+  tab = open_drum()
+  tab.click("Scoops")
+  wait(20ms)
+  tab.type("Fill", "20")
+  tab.click("Refill blended")
+  tab.type("Speed", "11")
+  run_for(tab, 3s)
+  high_up = List.filled_by(60, k => color_at(tab, direction(-2.7 + F64(k) * 0.022) * 115.0))
+  expect high_up.count(color => is_gold(color) or is_blue(color)) >= 5
+}
+
+test "the oldest paddles make room for new ones" {
+  tab = open_tab("/")
+  tab.type("Copies", "7")
+  for fitted in [7, 14, 21, 21] {
+    point_at(tab, point(0.0, -100.0))
+    tab.pointer_down()
+    tab.pointer_up()
+    expect tab.is_visible("{fitted} fitted")
+  }
+
+  tab.click("Clear")
+  expect tab.is_visible("Drag in the drum to draw some")
+}

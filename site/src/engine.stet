@@ -1,6 +1,6 @@
 // The page's way in to the rules. It runs as Wasm, which is three times as fast as JavaScript here.
 import shading { Vec2, random }
-import ./rules/beads { direction }
+import ./rules/beads { Bead, direction }
 import ./rules/drum { Drum }
 import ./rules/filling { Recipe }
 import ./rules/mixing { Reading }
@@ -17,13 +17,17 @@ pub data Snapshot { angle: F64, beads: List<BeadView> }
 pub data Census { small: Int = 0, large: Int = 0 }
 pub data Report { mixing: Reading = Reading {}, census: Census = Census {} }
 
-pub unique type Engine { drum: Drum }
+pub unique type Engine { drum: Drum, pegs: List<Bead> = [] }
 
 export fn Engine.new(recipe: Recipe, seed: Int) -> Engine {
   Engine { drum: Drum(filling.fill(recipe, seed), angle: starting_angle) }
 }
 
-export fn Engine.step(edit self, spin: F64) { @drum.turn(spin) }
+export fn Engine.set_pegs(edit self, take pegs: List<Bead>) { @pegs = pegs }
+
+export fn Engine.step(edit self, spin: F64) { @drum.turn(spin, @pegs) }
+
+export fn Engine.angle(self) -> F64 { @drum.angle }
 
 export fn Engine.report(self) -> Report {
   Report {

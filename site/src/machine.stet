@@ -3,8 +3,9 @@ import browser
 import ./engine { Engine, Report }
 import ./panel/hopper { Batch }
 import ./picture/ring { Ring }
-import ./picture/scene
+import ./picture/scene { Choices }
 import ./rules/flow { step_seconds }
+import ./rules/paddles { Paddle, pegs_of }
 
 const beats_per_report = 12
 
@@ -14,6 +15,7 @@ const spin_change = 0.03
 pub type Machine {
   engine: Engine,
   batch: Batch,
+  fitted: List<Paddle> = [],
   ring: Ring = Ring(),
   spin: F64 = 0.0,
   beats: Int = 0,
@@ -30,8 +32,17 @@ pub fn Machine.load(edit self, batch: Batch) {
   if batch == @batch { return }
   @batch = batch
   @engine = Engine(batch.recipe, batch.seed)
+  @engine.set_pegs(pegs_of(@fitted))
   @report = @engine.report()
 }
+
+pub fn Machine.fit(edit self, wanted: List<Paddle>) {
+  if wanted == @fitted { return }
+  @fitted = wanted
+  @engine.set_pegs(pegs_of(wanted))
+}
+
+pub fn Machine.angle(self) -> F64 { @engine.angle() }
 
 // A sixtieth of a second passes for the viewer, in which the drum takes `steps` steps.
 pub fn Machine.beat(edit self, steps: Int, wanted_spin: F64) {
@@ -45,6 +56,6 @@ pub fn Machine.beat(edit self, steps: Int, wanted_spin: F64) {
   @ring.follow(@report.mixing, step_seconds)
 }
 
-pub fn Machine.draw(self, canvas: HTMLCanvasElement) {
-  scene.draw(canvas, @engine.snapshot(), @ring)
+pub fn Machine.draw(self, canvas: HTMLCanvasElement, choices: Choices) {
+  scene.draw(canvas, @engine.snapshot(), @ring, choices)
 }

@@ -4,15 +4,20 @@ import gpu
 import graphics
 import shading { black, srgb }
 import ../engine { Snapshot }
+import ../rules/paddles { Paddle }
 import ./glass
 import ./housing
 import ./ring { Ring }
+import ./rods
 import ./stage { Stage }
 
 const saffron = srgb(0xffb52e)
 const lapis = srgb(0x2458c4)
 
-pub fn draw(canvas: HTMLCanvasElement, snapshot: Snapshot, ring: Ring) {
+// What the picture takes from the panel and the pointer.
+pub data Choices { paddles: List<Paddle>, preview: List<Paddle> }
+
+pub fn draw(canvas: HTMLCanvasElement, snapshot: Snapshot, ring: Ring, choices: Choices) {
   frame = graphics.Frame.new(canvas)
   stage = Stage(F64(frame.width), F64(frame.height), snapshot.angle)
   frame.render_to_screen(black, (edit pass) => {
@@ -27,6 +32,8 @@ pub fn draw(canvas: HTMLCanvasElement, snapshot: Snapshot, ring: Ring) {
         glass.color_at(pixel.position_2d(), bead, color, stage)
       },
     )
+    rods.draw(edit pass, choices.paddles, stage)
+    rods.draw_preview(edit pass, choices.preview, stage)
     pass.fill_with_alpha(:alpha, pixel => housing.rim(pixel.position_2d(), stage))
     ring.draw(edit pass, stage)
   })

@@ -1,7 +1,7 @@
 // How the world fits on the canvas.
 import math { tau }
 import shading { Camera2d, Vec2, fract, vec2 }
-import ../rules/beads { wall_radius }
+import ../rules/beads { Point, point, wall_radius }
 
 pub const wall = F32(wall_radius)
 
@@ -20,6 +20,11 @@ pub fn Stage.new(width: F64, height: F64, angle: F64) -> Stage {
 
 fn units_per_pixel(width: F64, height: F64) -> F64 {
   2.0 * view_radius / max(min(width, height), 1.0)
+}
+
+// The place that a pixel of a canvas shows.
+pub fn place_of(x: F64, y: F64, width: F64, height: F64) -> Point {
+  point(x - width / 2.0, y - height / 2.0) * units_per_pixel(width, height)
 }
 
 // How far clockwise a place is from three o'clock, from -0.5 to 0.5 of a turn.

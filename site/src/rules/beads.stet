@@ -12,7 +12,7 @@ pub table BeadSize | radius: F64 {
   large            | 2.2
 }
 
-pub fn BeadSize.area(self) -> F64 { pi * self.radius * self.radius }
+pub fn BeadSize.area(self) -> F64 { pi * @radius * @radius }
 
 // A bead has no color. The picture chooses one, so no rule can depend on it.
 pub data Bead { size: BeadSize, at: Point, velocity: Point = Point.zero() }

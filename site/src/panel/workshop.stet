@@ -1,0 +1,66 @@
+// The paddles that have been fitted, and the one that's being drawn.
+import icons { Icon }
+import ../rules/beads { Point }
+import ../rules/paddles { Paddle, most_paddles }
+
+type Copies = Int where 1 <= it <= 8
+
+// A set is a paddle and its copies, which are undone together.
+var sets: List<List<Paddle>> = []
+var sketch: Paddle? = none
+var copies: Copies = 4
+
+pub live fitted = @sets.flat_map(set => set)
+pub live sketched: List<Paddle> = @sketch?.repeated(@copies) else []
+
+// The paddles that a press here would start.
+pub fn preview(at: Point) -> List<Paddle> { Paddle(at).repeated(@copies) }
+
+pub fn begin(at: Point) { @sketch = Paddle(at) }
+
+pub fn extend_to(at: Point) {
+  if edit @sketch is some(paddle) { paddle.extend_to(at) }
+}
+
+pub fn cancel() { @sketch = none }
+
+// A tap on the rim leaves one peg in the wall, which isn't worth keeping.
+pub fn finish() {
+  if @sketch.take() is some(paddle) and paddle.pegs.size > 1 { fit(paddle.repeated(@copies)) }
+}
+
+// If the drum is full of paddles, the oldest make room.
+fn fit(take set: List<Paddle>) {
+  @sets.push(set)
+  while @sets.sum(kept => kept.size) > most_paddles { _ = @sets.remove(0) }
+}
+
+pub fn fit_only(take set: List<Paddle>) {
+  @sets = if set.is_empty() { [] } else { [set] }
+}
+
+pub view Controls() {
+  <section>
+    <header>
+      <h2>"Paddles"</h2>
+      <span>
+        if @fitted.is_empty() { "Drag in the drum to draw some" } else { "{@fitted.size} fitted" }
+      </span>
+    </header>
+    <label class="slider">
+      "Copies"
+      <input type="range" aria-label="Copies" min="1" max="8" value={edit @copies}/>
+      <span>"{@copies}"</span>
+    </label>
+    <div class="buttons">
+      <button on.click={fit_only(paddles.fins())}>"Fins"</button>
+      <button on.click={fit_only(paddles.scoops())}>"Scoops"</button>
+      <button disabled={@sets.is_empty()} on.click={_ = @sets.pop()}>
+        <Icon name={icons.undo_2}/>"Undo"
+      </button>
+      <button disabled={@sets.is_empty()} on.click={fit_only([])}>
+        <Icon name={icons.eraser}/>"Clear"
+      </button>
+    </div>
+  </section>
+}
