@@ -28,6 +28,16 @@ aside header span, aside p { font-size: 0.82rem; color: var(--muted-foreground);
 .buttons button { flex: auto; min-height: 2rem; padding: 0 0.4rem; font-size: 0.82rem; font-weight: 400; }
 .buttons button[aria-pressed="true"] { color: #ffd98f; border-color: #b98a3a; background: #e0a4401f; }
 
+.swatches { display: flex; gap: 0.6rem; padding: 3px; }
+.swatches button { flex: 1; height: 1.6rem; min-height: 0; border-radius: 1rem; }
+.swatches button[aria-pressed="true"] { box-shadow: 0 0 0 2px #12161e, 0 0 0 3.5px #f1cf8e; }
+.swatch-saffron { background: linear-gradient(110deg, #ffb52e 50%, #2458c4 51%); }
+.swatch-pepper { background: linear-gradient(110deg, #ffe6bd 50%, #c21f45 51%); }
+.swatch-blossom { background: linear-gradient(110deg, #ff9fc0 50%, #0f8068 51%); }
+.swatch-pearl { background: #d8d2c8; }
+.swatch-stripes { background: linear-gradient(90deg, #8a4be0 20%, #f0416c 0 40%, #ffb52e 0 60%, #2fd0a0 0 80%, #2f7cf0 0); }
+.swatch-motion { background: linear-gradient(195deg, #fff0b8 10%, #ff7a22 30%, #962a48 50%, #39435a 53%); }
+
 @media (max-aspect-ratio: 1/1) {
   main { flex-direction: column; }
   .stage { flex: none; height: min(104vw, 60dvh); }

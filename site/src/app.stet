@@ -3,8 +3,10 @@ import browser
 import gpu
 import graphics
 import site
+import widgets/tooltips
 import ./engine { Report }
 import ./machine { Machine }
+import ./panel/colors
 import ./panel/hand
 import ./panel/hopper
 import ./panel/motor
@@ -58,6 +60,7 @@ task play {
 fn advance(edit drum: Machine) {
   drum.load(hopper.batch)
   drum.fit(workshop.fitted)
+  drum.dye(colors.times_dyed)
 
   // Time stands still while a paddle is drawn, so that it comes out in the shape of the stroke.
   drum.beat(if workshop.sketched.is_empty() { motor.pace } else { 0 }, motor.spin)
@@ -68,6 +71,7 @@ fn show(drum: Machine, canvas: HTMLCanvasElement) {
   @angle = drum.angle()
   graphics.resize_to_display(canvas)
   drum.draw(canvas, Choices {
+    palette: colors.palette,
     paddles: workshop.fitted + workshop.sketched,
     preview: hand.preview(@angle),
   })
@@ -97,6 +101,8 @@ view Page() {
       <motor.Controls/>
       <workshop.Controls/>
       <hopper.Controls census={@report.census}/>
+      <colors.Controls/>
     </aside>
+    <tooltips.Tooltips/>
   </main>
 }

@@ -198,3 +198,36 @@ test "the oldest paddles make room for new ones" {
   tab.click("Clear")
   expect tab.is_visible("Drag in the drum to draw some")
 }
+
+fn is_red(color: TestColor) -> Bool { Int(color.r) > Int(color.g) + 50 }
+
+// The bed is layered, so a score that went by color would leap when the beads all look alike.
+test "colors change the picture and not the score" {
+  set_time_limit(3m)
+  tab = open_drum()
+  tab.click("Pause")
+  tab.click("Refill in layers")
+  wait(20ms)
+  (before, deep) = (shown_score(tab), point(0.0, 110.0))
+  expect 1 <= before <= 10
+
+  var seen: List<List<TestColor>> = [colors_near(tab, deep)]
+  for title in ["Sesame and pink pepper", "Blossom and jade", "All alike", "Dyed in stripes"] {
+    tab.click(title)
+    run_for(tab, 200ms)
+    expect shown_score(tab) == before and not seen.has(colors_near(tab, deep))
+    seen.push(colors_near(tab, deep))
+  }
+
+  expect colors_near(tab, point(-60.0, 90.0)).count(is_red) >= 10
+  expect colors_near(tab, point(60.0, 90.0)).count(is_green) >= 10
+}
+
+test "one palette lights up the sliding layer alone" {
+  set_time_limit(3m)
+  tab = open_drum()
+  tab.click("The sliding layer")
+  run_for(tab, 500ms)
+  expect colors_near(tab, point(0.0, -5.0)).count(is_red) >= 8
+  expect not colors_near(tab, point(0.0, 40.0)).any(is_red)
+}

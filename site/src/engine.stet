@@ -1,6 +1,6 @@
 // The page's way in to the rules. It runs as Wasm, which is three times as fast as JavaScript here.
 import shading { Vec2, random }
-import ./rules/beads { Bead, direction }
+import ./rules/beads { Bead, direction, wall_radius }
 import ./rules/drum { Drum }
 import ./rules/filling { Recipe }
 import ./rules/mixing { Reading }
@@ -9,18 +9,26 @@ import ./rules/mixing { Reading }
 const starting_angle = 0.25
 
 // A bead as the viewer sees it, so `at` doesn't turn with the drum. `tone` is a random number from
-// 0.0 to 1.0 that stays with the bead.
-pub data BeadView { at: Vec2, radius: F32, speed: F32, tone: F32 }
+// 0.0 to 1.0 that stays with the bead. `dye` is how far across the drum it was when it was dyed.
+pub data BeadView { at: Vec2, radius: F32, speed: F32, tone: F32, dye: F32 }
 
 pub data Snapshot { angle: F64, beads: List<BeadView> }
 
 pub data Census { small: Int = 0, large: Int = 0 }
 pub data Report { mixing: Reading = Reading {}, census: Census = Census {} }
 
-pub unique type Engine { drum: Drum, pegs: List<Bead> = [] }
+pub unique type Engine { drum: Drum, pegs: List<Bead> = [], dyes: List<F32> = [] }
 
 export fn Engine.new(recipe: Recipe, seed: Int) -> Engine {
-  Engine { drum: Drum(filling.fill(recipe, seed), angle: starting_angle) }
+  var filled = Engine { drum: Drum(filling.fill(recipe, seed), angle: starting_angle) }
+  filled.dye()
+  filled
+}
+
+export fn Engine.dye(edit self) { @dyes = @drum.beads.map(bead => dye_for(bead, @drum.angle)) }
+
+fn dye_for(bead: Bead, angle: F64) -> F32 {
+  F32(0.5 + 0.5 * bead.at.rotate(direction(angle)).x / wall_radius)
 }
 
 export fn Engine.set_pegs(edit self, take pegs: List<Bead>) { @pegs = pegs }
@@ -45,6 +53,7 @@ export fn Engine.snapshot(self) -> Snapshot {
       radius: F32(bead.size.radius),
       speed: F32(bead.velocity.length()),
       tone: random(i),
+      dye: @dyes[i],
     }
   })
 

@@ -16,6 +16,7 @@ pub type Machine {
   engine: Engine,
   batch: Batch,
   fitted: List<Paddle> = [],
+  times_dyed: Int = 0,
   ring: Ring = Ring(),
   spin: F64 = 0.0,
   beats: Int = 0,
@@ -40,6 +41,10 @@ pub fn Machine.fit(edit self, wanted: List<Paddle>) {
   if wanted == @fitted { return }
   @fitted = wanted
   @engine.set_pegs(pegs_of(wanted))
+}
+
+pub fn Machine.dye(edit self, times: Int) {
+  if replace(edit @times_dyed, times) != times { @engine.dye() }
 }
 
 pub fn Machine.angle(self) -> F64 { @engine.angle() }

@@ -2,24 +2,23 @@
 import browser
 import gpu
 import graphics
-import shading { black, srgb }
+import shading { black }
 import ../engine { Snapshot }
 import ../rules/paddles { Paddle }
 import ./glass
 import ./housing
+import ./palettes { Palette }
 import ./ring { Ring }
 import ./rods
 import ./stage { Stage }
 
-const saffron = srgb(0xffb52e)
-const lapis = srgb(0x2458c4)
-
 // What the picture takes from the panel and the pointer.
-pub data Choices { paddles: List<Paddle>, preview: List<Paddle> }
+pub data Choices { palette: Palette, paddles: List<Paddle>, preview: List<Paddle> }
 
 pub fn draw(canvas: HTMLCanvasElement, snapshot: Snapshot, ring: Ring, choices: Choices) {
   frame = graphics.Frame.new(canvas)
   stage = Stage(F64(frame.width), F64(frame.height), snapshot.angle)
+  paint = choices.palette.paint()
   frame.render_to_screen(black, (edit pass) => {
     pass.camera = stage.camera
     pass.fill(pixel => housing.backdrop(pixel.position_2d(), stage))
@@ -27,10 +26,7 @@ pub fn draw(canvas: HTMLCanvasElement, snapshot: Snapshot, ring: Ring, choices: 
       gpu.Buffer.of(snapshot.beads),
       :alpha,
       bead => glass.quad(bead, stage),
-      (pixel, bead) => {
-        color = if bead.radius > 1.5 { lapis } else { saffron }
-        glass.color_at(pixel.position_2d(), bead, color, stage)
-      },
+      (pixel, bead) => glass.color_at(pixel.position_2d(), bead, paint.color_of(bead), stage),
     )
     rods.draw(edit pass, choices.paddles, stage)
     rods.draw_preview(edit pass, choices.preview, stage)
