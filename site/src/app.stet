@@ -61,6 +61,7 @@ fn advance(edit drum: Machine) {
   drum.load(hopper.batch)
   drum.fit(workshop.fitted)
   drum.dye(colors.times_dyed)
+  if hand.pouring(drum.angle()) is some((size, at)) { drum.pour(size, at) }
 
   // Time stands still while a paddle is drawn, so that it comes out in the shape of the stroke.
   drum.beat(if workshop.sketched.is_empty() { motor.pace } else { 0 }, motor.spin)
@@ -99,6 +100,7 @@ view Page() {
         <p>"Tumbling sorts these beads by size. Can you keep them blended?"</p>
       </hgroup>
       <motor.Controls/>
+      <hand.Controls/>
       <workshop.Controls/>
       <hopper.Controls census={@report.census}/>
       <colors.Controls/>

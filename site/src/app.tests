@@ -196,7 +196,7 @@ test "the oldest paddles make room for new ones" {
   }
 
   tab.click("Clear")
-  expect tab.is_visible("Drag in the drum to draw some")
+  expect tab.is_visible("None yet")
 }
 
 fn is_red(color: TestColor) -> Bool { Int(color.r) > Int(color.g) + 50 }
@@ -230,4 +230,21 @@ test "one palette lights up the sliding layer alone" {
   run_for(tab, 500ms)
   expect colors_near(tab, point(0.0, -5.0)).count(is_red) >= 8
   expect not colors_near(tab, point(0.0, 40.0)).any(is_red)
+}
+
+test "holding the spout pours beads of one size, until it's let go" {
+  set_time_limit(3m)
+  tab = open_drum()
+  tab.click("Pour large")
+  point_at(tab, point(40.0, -100.0))
+  tab.pointer_down()
+  run_for(tab, 400ms)
+  expect colors_near(tab, point(40.0, -85.0)).any(is_blue)
+
+  tab.pointer_up()
+  run_for(tab, 250ms)
+  poured = census(tab)
+  expect poured == "5,011 small, 1,299 large" and tab.is_visible("None yet")
+  run_for(tab, 250ms)
+  expect census(tab) == poured
 }

@@ -1,9 +1,11 @@
 // The page's way in to the rules. It runs as Wasm, which is three times as fast as JavaScript here.
-import shading { Vec2, random }
-import ./rules/beads { Bead, direction, wall_radius }
+import random { Rng }
+import shading { Vec2 }
+import ./rules/beads { Bead, BeadSize, Point, direction, wall_radius }
 import ./rules/drum { Drum }
 import ./rules/filling { Recipe }
 import ./rules/mixing { Reading }
+import ./rules/spout
 
 // A new bed is tilted this far, so that it starts to slide at once.
 const starting_angle = 0.25
@@ -17,10 +19,10 @@ pub data Snapshot { angle: F64, beads: List<BeadView> }
 pub data Census { small: Int = 0, large: Int = 0 }
 pub data Report { mixing: Reading = Reading {}, census: Census = Census {} }
 
-pub unique type Engine { drum: Drum, pegs: List<Bead> = [], dyes: List<F32> = [] }
+pub unique type Engine { drum: Drum, rng: Rng, pegs: List<Bead> = [], dyes: List<F32> = [] }
 
 export fn Engine.new(recipe: Recipe, seed: Int) -> Engine {
-  var filled = Engine { drum: Drum(filling.fill(recipe, seed), angle: starting_angle) }
+  var filled = Engine { drum: Drum(filling.fill(recipe, seed), angle: starting_angle), rng: random.new(seed) }
   filled.dye()
   filled
 }
@@ -29,6 +31,11 @@ export fn Engine.dye(edit self) { @dyes = @drum.beads.map(bead => dye_for(bead, 
 
 fn dye_for(bead: Bead, angle: F64) -> F32 {
   F32(0.5 + 0.5 * bead.at.rotate(direction(angle)).x / wall_radius)
+}
+
+export fn Engine.pour(edit self, size: BeadSize, at: Point) {
+  spout.pour(edit @drum, size, at, @pegs, edit @rng)
+  for bead in @drum.beads[@dyes.size..] { @dyes.push(dye_for(bead, @drum.angle)) }
 }
 
 export fn Engine.set_pegs(edit self, take pegs: List<Bead>) { @pegs = pegs }
@@ -52,7 +59,7 @@ export fn Engine.snapshot(self) -> Snapshot {
       at: bead.at.rotate(turn).to_f32(),
       radius: F32(bead.size.radius),
       speed: F32(bead.velocity.length()),
-      tone: random(i),
+      tone: shading.random(i),
       dye: @dyes[i],
     }
   })

@@ -4,6 +4,7 @@ import ./engine { Engine, Report }
 import ./panel/hopper { Batch }
 import ./picture/ring { Ring }
 import ./picture/scene { Choices }
+import ./rules/beads { BeadSize, Point }
 import ./rules/flow { step_seconds }
 import ./rules/paddles { Paddle, pegs_of }
 
@@ -46,6 +47,8 @@ pub fn Machine.fit(edit self, wanted: List<Paddle>) {
 pub fn Machine.dye(edit self, times: Int) {
   if replace(edit @times_dyed, times) != times { @engine.dye() }
 }
+
+pub fn Machine.pour(edit self, size: BeadSize, at: Point) { @engine.pour(size, at) }
 
 pub fn Machine.angle(self) -> F64 { @engine.angle() }
 

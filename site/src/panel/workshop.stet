@@ -44,7 +44,7 @@ pub view Controls() {
     <header>
       <h2>"Paddles"</h2>
       <span>
-        if @fitted.is_empty() { "Drag in the drum to draw some" } else { "{@fitted.size} fitted" }
+        if @fitted.is_empty() { "None yet" } else { "{@fitted.size} fitted" }
       </span>
     </header>
     <label class="slider">

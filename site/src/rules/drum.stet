@@ -15,6 +15,13 @@ pub fn Drum.new(offered: [Bead], angle: F64 = 0.0) -> Drum {
 
 pub fn Drum.count(self, size: BeadSize) -> Int { @beads.count(bead => bead.size == size) }
 
+// This is the only way that a drum's beads ever change in number.
+pub fn Drum.add(edit self, bead: Bead) {
+  claim identical(@beads, if is_inside(bead.at) { old @beads + [bead] } else { old @beads })
+
+  if is_inside(bead.at) { @beads.push(bead) }
+}
+
 // Turns the drum for one step, at `spin` radians a second. `pegs` are those of its paddles.
 pub fn Drum.turn(edit self, spin: F64, pegs: [Bead] = []) {
   spec before = old @beads
