@@ -10,16 +10,18 @@ import ./panel/colors
 import ./panel/hand
 import ./panel/hopper
 import ./panel/motor
-import ./panel/score { Score }
+import ./panel/score { Chart, Score }
 import ./panel/workshop
 import ./picture/scene { Choices }
 import ./rules/flow { step_seconds }
+import ./rules/logbook { Logbook }
 
 const config = site.Config { wasm: ["site/src/engine"] }
 
 var screen: HTMLCanvasElement? = none
 var has_gpu: Bool? = none
 var report = Report {}
+var book = Logbook()
 var angle = 0.0
 
 // A browser may take its GPU away, as after a long sleep, and then have none for a while.
@@ -69,6 +71,7 @@ fn advance(edit drum: Machine) {
 
 fn show(drum: Machine, canvas: HTMLCanvasElement) {
   @report = drum.report
+  @book = drum.book
   @angle = drum.angle()
   graphics.resize_to_display(canvas)
   drum.draw(canvas, Choices {
@@ -99,6 +102,7 @@ view Page() {
         <h1>"The Drum That Unmixes"</h1>
         <p>"Tumbling sorts these beads by size. Can you keep them blended?"</p>
       </hgroup>
+      <Chart book={@book}/>
       <motor.Controls/>
       <hand.Controls/>
       <workshop.Controls/>

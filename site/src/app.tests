@@ -248,3 +248,20 @@ test "holding the spout pours beads of one size, until it's let go" {
   run_for(tab, 250ms)
   expect census(tab) == poured
 }
+
+test "the chart follows the turns and the score, and a refill starts it over" {
+  set_time_limit(3m)
+  tab = open_drum()
+  tab.type("Speed", "12")
+  tab.click("Reverse")
+  run_for(tab, 1500ms)
+  expect tab.is_visible("0.2 turns")
+  expect tab.is_visible("Held at 75% or more for 0.2 turns. Best: 0.2.")
+  expect tab.attribute(css("polyline"), "points") is some(line)
+    and line.ends_with(" 6,{100 - shown_score(tab)}")
+
+  tab.click("Refill in layers")
+  run_for(tab, 600ms)
+  expect tab.is_visible("0.1 turns")
+  expect tab.is_visible("Held at 75% or more for 0.0 turns. Best: 0.0.")
+}

@@ -1,11 +1,13 @@
 // The drum at work. It follows the panel's settings, and has what the picture needs.
 import browser
+import math { tau }
 import ./engine { Engine, Report }
 import ./panel/hopper { Batch }
 import ./picture/ring { Ring }
 import ./picture/scene { Choices }
 import ./rules/beads { BeadSize, Point }
 import ./rules/flow { step_seconds }
+import ./rules/logbook { Logbook }
 import ./rules/paddles { Paddle, pegs_of }
 
 const beats_per_report = 12
@@ -21,7 +23,9 @@ pub type Machine {
   ring: Ring = Ring(),
   spin: F64 = 0.0,
   beats: Int = 0,
+  turns_since_report: F64 = 0.0,
   pub readonly report: Report,
+  pub readonly book: Logbook = Logbook(),
 }
 
 pub fn Machine.new(batch: Batch) -> Machine {
@@ -36,6 +40,7 @@ pub fn Machine.load(edit self, batch: Batch) {
   @engine = Engine(batch.recipe, batch.seed)
   @engine.set_pegs(pegs_of(@fitted))
   @report = @engine.report()
+  (@book, @turns_since_report) = (Logbook(), 0.0)
 }
 
 pub fn Machine.fit(edit self, wanted: List<Paddle>) {
@@ -57,10 +62,15 @@ pub fn Machine.beat(edit self, steps: Int, wanted_spin: F64) {
   for _ in 0..steps {
     @spin += (wanted_spin - @spin).clamp(-spin_change, spin_change)
     @engine.step(@spin)
+    @turns_since_report += @spin.abs() * step_seconds / tau
   }
 
   @beats += 1
-  if @beats % beats_per_report == 0 { @report = @engine.report() }
+  if @beats % beats_per_report == 0 {
+    @report = @engine.report()
+    if steps > 0 { @book.record(@report.mixing.overall else 0, replace(edit @turns_since_report, 0.0)) }
+  }
+
   @ring.follow(@report.mixing, step_seconds)
 }
 

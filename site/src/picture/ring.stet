@@ -65,8 +65,8 @@ pub fn Ring.draw(self, edit pass: RenderPass, stage: Stage) {
 
 fn Lamp.color(self) -> Rgb {
   color = sorted_color
-    .mix(halfway_color, smoothstep(0.3, 0.58, @level))
-    .mix(blended_color, smoothstep(0.58, 0.76, @level))
+    .mix(halfway_color, smoothstep(0.35, 0.62, @level))
+    .mix(blended_color, smoothstep(0.66, 0.8, @level))
   unlit_color.mix(color, @lit)
 }
 
