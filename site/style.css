@@ -28,6 +28,12 @@ aside header span, aside p { font-size: 0.82rem; color: var(--muted-foreground);
 .buttons button { flex: auto; min-height: 2rem; padding: 0 0.4rem; font-size: 0.82rem; font-weight: 400; }
 .buttons button[aria-pressed="true"] { color: #ffd98f; border-color: #b98a3a; background: #e0a4401f; }
 
+.chart { width: 100%; height: 3.6rem; background: #0d1016; border-radius: 6px; }
+.chart * { vector-effect: non-scaling-stroke; }
+.chart polygon { fill: #f1cf8e1c; }
+.chart polyline { fill: none; stroke: #f1cf8e; stroke-width: 1.5; }
+.chart line { stroke: #3fe6b499; stroke-dasharray: 3 4; }
+
 .swatches { display: flex; gap: 0.6rem; padding: 3px; }
 .swatches button { flex: 1; height: 1.6rem; min-height: 0; border-radius: 1rem; }
 .swatches button[aria-pressed="true"] { box-shadow: 0 0 0 2px #12161e, 0 0 0 3.5px #f1cf8e; }

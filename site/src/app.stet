@@ -7,6 +7,7 @@ import widgets/tooltips
 import ./engine { Report }
 import ./machine { Machine }
 import ./panel/colors
+import ./panel/experiments
 import ./panel/hand
 import ./panel/hopper
 import ./panel/motor
@@ -102,6 +103,7 @@ view Page() {
         <h1>"The Drum That Unmixes"</h1>
         <p>"Tumbling sorts these beads by size. Can you keep them blended?"</p>
       </hgroup>
+      <experiments.Controls/>
       <Chart book={@book}/>
       <motor.Controls/>
       <hand.Controls/>

@@ -265,3 +265,24 @@ test "the chart follows the turns and the score, and a refill starts it over" {
   expect tab.is_visible("0.1 turns")
   expect tab.is_visible("Held at 75% or more for 0.0 turns. Best: 0.0.")
 }
+
+test "an experiment sets the beads, the speed and the paddles" {
+  set_time_limit(3m)
+  tab = open_drum()
+  tab.click("Mill")
+  wait(20ms)
+  expect census(tab) == "3,189 small, 805 large" and shown_score(tab) < 10
+  expect tab.is_visible("4.0 rpm") and tab.is_visible("5 fitted") and tab.value("Fill") == "35"
+
+  tab.click("Petals")
+  wait(20ms)
+  expect census(tab) == "5,011 small, 1,265 large" and tab.is_visible("None yet")
+}
+
+test "the page fits a phone" {
+  tab = open_tab("/")
+  tab.resize(360, 740)
+  expect not tab.overflows_horizontally(css("html"))
+    and not tab.overflows_horizontally(css("aside"))
+  expect tab.bounding_box(css("canvas")).height >= 360.0
+}

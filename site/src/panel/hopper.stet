@@ -18,6 +18,11 @@ fn refill(is_layered: Bool = false) {
   }
 }
 
+pub fn fill_with(recipe: Recipe) {
+  (@fill, @small) = (recipe.fill, recipe.small)
+  refill(is_layered: recipe.is_layered)
+}
+
 pub view Controls(census: Census) {
   <section>
     <header>

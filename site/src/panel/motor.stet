@@ -19,6 +19,8 @@ pub live spin = speeds[@notch] * tau / 60.0 * (if @is_reversed { -1.0 } else { 1
 // How many steps the drum takes in a sixtieth of a second.
 pub live pace = if @is_paused { 0 } else if @is_hurrying { 3 } else { 1 }
 
+pub fn run_at(chosen: Notch) { (@notch, @is_reversed, @is_paused) = (chosen, false, false) }
+
 pub view Controls() {
   live rpm = "{speeds[@notch].to_fixed(1)} rpm"
 
