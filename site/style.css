@@ -14,10 +14,13 @@ canvas { position: absolute; width: 100%; height: 100%; touch-action: none; curs
 .score strong { font: 3.4cqmin/1 var(--font-heading); font-variant-numeric: lining-nums tabular-nums; }
 .score span { font-size: max(1.8cqmin, 10px); letter-spacing: 0.12em; color: var(--muted-foreground); }
 
-aside { display: flex; flex-direction: column; gap: 0.8rem; width: 22rem; padding: 1.1rem 1.3rem; overflow-y: auto; background: #12161e; border-left: 1px solid #222936; }
+/* The panel closes up on a short window, so that all of it shows on a laptop. */
+aside { --between: clamp(0.45rem, 3.5dvh - 1.1rem, 1.2rem); }
+aside { display: flex; flex-direction: column; justify-content: safe center; gap: var(--between); width: 22rem; padding: 0.7rem 1.3rem; overflow-y: auto; background: #12161e; border-left: 1px solid #222936; }
 aside h1 { font-size: 1.65rem; font-weight: 400; color: #f1cf8e; }
-aside h2 { font-size: 1.1rem; font-weight: 400; color: #f1cf8e; }
-aside section { display: grid; gap: 0.45rem; padding-top: 0.7rem; border-top: 1px solid #222936; }
+aside h2 { font-size: 1.1rem; font-weight: 400; line-height: 1.1; color: #f1cf8e; }
+aside section { display: grid; gap: calc(var(--between) / 2); padding-top: var(--between); border-top: 1px solid #222936; }
+aside section > * { margin: 0; }
 aside header { display: flex; justify-content: space-between; align-items: baseline; }
 aside header span, aside p { font-size: 0.82rem; color: var(--muted-foreground); font-variant-numeric: tabular-nums; }
 
@@ -28,7 +31,7 @@ aside header span, aside p { font-size: 0.82rem; color: var(--muted-foreground);
 .buttons button { flex: auto; min-height: 2rem; padding: 0 0.4rem; font-size: 0.82rem; font-weight: 400; }
 .buttons button[aria-pressed="true"] { color: #ffd98f; border-color: #b98a3a; background: #e0a4401f; }
 
-.chart { width: 100%; height: 3.6rem; background: #0d1016; border-radius: 6px; }
+.chart { width: 100%; height: clamp(2.8rem, 7dvh, 6rem); background: #0d1016; border-radius: 6px; }
 .chart * { vector-effect: non-scaling-stroke; }
 .chart polygon { fill: #f1cf8e1c; }
 .chart polyline { fill: none; stroke: #f1cf8e; stroke-width: 1.5; }
@@ -47,5 +50,5 @@ aside header span, aside p { font-size: 0.82rem; color: var(--muted-foreground);
 @media (max-aspect-ratio: 1/1) {
   main { flex-direction: column; }
   .stage { flex: none; height: min(104vw, 60dvh); }
-  aside { flex: 1; width: auto; border-left: none; }
+  aside { flex: 1; width: auto; border-left: none; border-top: 1px solid #222936; }
 }

@@ -36,13 +36,14 @@ pub fn Ring.new() -> Ring {
 
 // Readings come only a few times a second, so the ring glides toward the latest.
 pub fn Ring.follow(edit self, reading: Reading, seconds: F64) {
-  share = F32(1.0 - (-8.0 * seconds).exp())
+  share = F32(1.0 - (-10.0 * seconds).exp())
   @gauge.follow(reading.overall, share)
   for i, score in reading.wedges { @bars[i].follow(score, share) }
 }
 
 fn Lamp.follow(edit self, score: Percent?, share: F32) {
-  @level = mix(@level, F32(score else 0) / 100, share)
+  // A lamp that's dim takes its level at once, so it doesn't pass through the colors of other scores.
+  if score is some(percent) { @level = mix(F32(percent) / 100, @level, (1 - share) * @lit) }
   @lit = mix(@lit, if score is none { 0 } else { 1 }, share)
 }
 
@@ -71,7 +72,7 @@ fn Lamp.color(self) -> Rgb {
 }
 
 fn Bar.color_at(self, at: Vec2, stage: Stage) -> Rgba {
-  nearest = @outward * at.dot(@outward).clamp(bar_base, bar_base + longest_bar * @lamp.level)
+  nearest = @outward * at.dot(@outward).clamp(bar_base, bar_base + longest_bar * @lamp.level * @lamp.lit)
   @lamp.color()
     .with_alpha(0.8 * coverage((at - nearest).length() - bar_half_width, stage.pixel_size))
 }
