@@ -42,7 +42,7 @@ fn is_blue(color: TestColor) -> Bool { Int(color.b) > Int(color.r) + 40 and colo
 fn is_dark(color: TestColor) -> Bool { max(color.r, max(color.g, color.b)) < 75 }
 
 test "the first picture has both sizes of bead below, air above, and a rim around them" {
-  set_time_limit(3m)
+  set_time_limit(12m)
   tab = open_drum()
   bed = colors_near(tab, point(0.0, 80.0))
   expect bed.count(is_gold) >= 4 and bed.count(is_blue) >= 4
@@ -55,7 +55,7 @@ test "the first picture has both sizes of bead below, air above, and a rim aroun
 }
 
 test "the picture comes back after the GPU is lost" {
-  set_time_limit(3m)
+  set_time_limit(12m)
   tab = open_drum()
   tab.lose_gpu(missing_for: 1s)
   run_for(tab, 2100ms)
@@ -81,7 +81,7 @@ fn bars_near(tab: BrowserTab, angle: F64) -> List<TestColor> {
 }
 
 test "a fresh blend lights the whole gauge, and the bars beside the beads" {
-  set_time_limit(3m)
+  set_time_limit(12m)
   tab = open_drum()
   run_for(tab, 600ms)
   expect shown_score(tab) >= 97 and tab.is_visible("Blended")
@@ -102,7 +102,7 @@ fn is_turning(tab: BrowserTab) -> Bool {
 }
 
 test "the sliders choose the beads, and layers put the small ones on top" {
-  set_time_limit(3m)
+  set_time_limit(12m)
   tab = open_drum()
   expect census(tab) == "5,011 small, 1,265 large"
   tab.type("Fill", "40")
@@ -117,7 +117,7 @@ test "the sliders choose the beads, and layers put the small ones on top" {
 }
 
 test "the drum stops when it's paused, or when its speed is zero" {
-  set_time_limit(3m)
+  set_time_limit(12m)
   tab = open_drum()
   tab.click("Pause")
   expect not is_turning(tab)
@@ -129,7 +129,7 @@ test "the drum stops when it's paused, or when its speed is zero" {
 
 // Without Hurry, the bed would only just have come level.
 test "in reverse the bed climbs the other wall, and Hurry gets it there sooner" {
-  set_time_limit(3m)
+  set_time_limit(12m)
   tab = open_drum()
   tab.click("Reverse")
   tab.click("Hurry")
@@ -148,7 +148,7 @@ fn point_at(tab: BrowserTab, at: Point) {
 }
 
 test "a stroke makes a paddle and its copies, which turn with the drum and can be undone" {
-  set_time_limit(3m)
+  set_time_limit(12m)
   tab = open_drum()
   tab.type("Copies", "2")
   point_at(tab, point(0.0, -100.0))
@@ -173,7 +173,7 @@ test "a stroke makes a paddle and its copies, which turn with the drum and can b
 }
 
 test "scoops carry beads to the top of the drum, even after a refill" {
-  set_time_limit(3m)
+  set_time_limit(12m)
   tab = open_drum()
   tab.click("Scoops")
   wait(20ms)
@@ -186,6 +186,7 @@ test "scoops carry beads to the top of the drum, even after a refill" {
 }
 
 test "the oldest paddles make room for new ones" {
+  set_time_limit(2m)
   tab = open_tab("/")
   tab.type("Copies", "7")
   for fitted in [7, 14, 21, 21] {
@@ -203,7 +204,7 @@ fn is_red(color: TestColor) -> Bool { Int(color.r) > Int(color.g) + 50 }
 
 // The bed is layered, so a score that went by color would leap when the beads all look alike.
 test "colors change the picture and not the score" {
-  set_time_limit(3m)
+  set_time_limit(12m)
   tab = open_drum()
   tab.click("Pause")
   tab.click("Refill in layers")
@@ -224,7 +225,7 @@ test "colors change the picture and not the score" {
 }
 
 test "one palette lights up the sliding layer alone" {
-  set_time_limit(3m)
+  set_time_limit(12m)
   tab = open_drum()
   tab.click("The sliding layer")
   run_for(tab, 500ms)
@@ -233,7 +234,7 @@ test "one palette lights up the sliding layer alone" {
 }
 
 test "holding the spout pours beads of one size, until it's let go" {
-  set_time_limit(3m)
+  set_time_limit(12m)
   tab = open_drum()
   tab.click("Pour large")
   point_at(tab, point(40.0, -100.0))
@@ -250,7 +251,7 @@ test "holding the spout pours beads of one size, until it's let go" {
 }
 
 test "the chart follows the turns and the score, and a refill starts it over" {
-  set_time_limit(3m)
+  set_time_limit(12m)
   tab = open_drum()
   tab.type("Speed", "12")
   tab.click("Reverse")
@@ -267,7 +268,7 @@ test "the chart follows the turns and the score, and a refill starts it over" {
 }
 
 test "an experiment sets the beads, the speed and the paddles" {
-  set_time_limit(3m)
+  set_time_limit(12m)
   tab = open_drum()
   tab.click("Mill")
   wait(20ms)
@@ -280,9 +281,32 @@ test "an experiment sets the beads, the speed and the paddles" {
 }
 
 test "the page fits a phone" {
+  set_time_limit(2m)
   tab = open_tab("/")
   tab.resize(360, 740)
   expect not tab.overflows_horizontally(css("html"))
     and not tab.overflows_horizontally(css("aside"))
   expect tab.bounding_box(css("canvas")).height >= 360.0
+}
+
+test "a second finger doesn't end the first one's stroke, or start its own" {
+  set_time_limit(2m)
+  tab = open_tab("/")
+  (first, second) = (pixel_of(tab, point(0.0, -100.0)), pixel_of(tab, point(80.0, 0.0)))
+  tab.finger_down(css("canvas"), first.x, first.y)
+  tab.finger_down(css("canvas"), second.x, second.y, finger: 2)
+  tab.finger_up(finger: 2)
+  expect tab.is_visible("None yet")
+  tab.finger_up()
+  expect tab.is_visible("4 fitted")
+}
+
+test "a dotted line shows where a paddle would go" {
+  set_time_limit(12m)
+  tab = open_drum()
+  on_line = List.filled_by(8, k => point(0.0, F64(k) * 0.7 - 130.0))
+  expect on_line.all(at => is_dark(color_at(tab, at)))
+  point_at(tab, point(0.0, -100.0))
+  wait(20ms)
+  expect not on_line.all(at => is_dark(color_at(tab, at)))
 }

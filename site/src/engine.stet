@@ -22,7 +22,11 @@ pub data Report { mixing: Reading = Reading {}, census: Census = Census {} }
 pub unique type Engine { drum: Drum, rng: Rng, pegs: List<Bead> = [], dyes: List<F32> = [] }
 
 export fn Engine.new(recipe: Recipe, seed: Int) -> Engine {
-  var filled = Engine { drum: Drum(filling.fill(recipe, seed), angle: starting_angle), rng: random.new(seed) }
+  var filled = Engine {
+    drum: Drum(filling.fill(recipe, seed), angle: starting_angle),
+    rng: random.new(seed),
+  }
+
   filled.dye()
   filled
 }

@@ -68,7 +68,9 @@ pub fn Machine.beat(edit self, steps: Int, wanted_spin: F64) {
   @beats += 1
   if @beats % beats_per_report == 0 {
     @report = @engine.report()
-    if steps > 0 { @book.record(@report.mixing.overall else 0, replace(edit @turns_since_report, 0.0)) }
+    if steps > 0 {
+      @book.record(@report.mixing.overall else 0, replace(edit @turns_since_report, 0.0))
+    }
   }
 
   @ring.follow(@report.mixing, step_seconds)

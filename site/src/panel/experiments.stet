@@ -6,19 +6,19 @@ import ./motor { Notch }
 import ./workshop
 
 table Experiment | title: Str | fill: FillPercent | small: SharePercent | notch: Notch {
-  petals | "Petals" | 55 | 45 | 4
-  core | "Core" | 42 | 35 | 7
-  sun | "Sun" | 80 | 35 | 7
-  mill | "Mill" | 35 | 45 | 8
-  storm | "Storm" | 30 | 45 | 15
+  petals         | "Petals"   | 55                | 45                  | 4
+  core           | "Core"     | 42                | 35                  | 7
+  sun            | "Sun"      | 80                | 35                  | 7
+  mill           | "Mill"     | 35                | 45                  | 8
+  storm          | "Storm"    | 30                | 45                  | 15
 }
 
 table hint(experiment: Experiment) -> Str {
   :petals => "Slow, and just over half full. A core forms, and then opens into petals."
-  :core => "Small beads drop out of the slide early, so they gather in the middle."
-  :sun => "The middle never reaches the sliding layer, so it stays as it was poured."
-  :mill => "Scoops lift the beads and shower them, until two layers become a blend."
-  :storm => "This fast, the beads are thrown, and have little time to sift."
+  :core   => "Small beads drop out of the slide early, so they gather in the middle."
+  :sun    => "The middle never reaches the sliding layer, so it stays as it was poured."
+  :mill   => "Scoops lift the beads and shower them, until two layers become a blend."
+  :storm  => "This fast, the beads are thrown, and have little time to sift."
 }
 
 fn start(experiment: Experiment) {

@@ -7,10 +7,10 @@ import ./workshop
 // A stroke may start on the rim or the ring, a little outside the wall.
 const reach = wall_radius + 35.0
 
-table Tool | title: Str | pours: BeadSize? {
-  pen | "Draw paddles" | none
-  small_spout | "Pour small" | BeadSize.small
-  large_spout | "Pour large" | BeadSize.large
+table Tool    | title: Str     | pours: BeadSize? {
+  pen         | "Draw paddles" | none
+  small_spout | "Pour small"   | BeadSize.small
+  large_spout | "Pour large"   | BeadSize.large
 }
 
 var tool = Tool.pen
@@ -64,7 +64,12 @@ pub fn leave() {
 
 pub view Controls() {
   <section>
-    <header><h2>"Hand"</h2><span>if @tool == :pen { "Tap or drag in the drum" } else { "Hold above the beads" }</span></header>
+    <header>
+      <h2>"Hand"</h2>
+      <span>
+        if @tool == :pen { "Tap or drag in the drum" } else { "Hold above the beads" }
+      </span>
+    </header>
     <div class="buttons">
       for choice in Tool.all {
         <button aria-pressed={choice == @tool} on.click={@tool = choice}>{choice.title}</button>

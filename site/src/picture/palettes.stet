@@ -2,20 +2,20 @@
 import shading { Rgb, smoothstep, srgb, step }
 import ../engine { BeadView }
 
-pub table Palette | title: Str | small: u32 | large: u32 {
-  saffron | "Saffron and lapis" | 0xffb52e | 0x2458c4
-  pepper | "Sesame and pink pepper" | 0xffe6bd | 0xc21f45
-  blossom | "Blossom and jade" | 0xff9fc0 | 0x0f8068
-  pearl | "All alike" | 0xd8d2c8 | 0xd8d2c8
-  stripes | "Dyed in stripes" | 0 | 0
-  motion | "The sliding layer" | 0x5a6680 | 0x39435a
+pub table Palette | title: Str               | small: u32 | large: u32 {
+  saffron         | "Saffron and lapis"      | 0xffb52e   | 0x2458c4
+  pepper          | "Sesame and pink pepper" | 0xffe6bd   | 0xc21f45
+  blossom         | "Blossom and jade"       | 0xff9fc0   | 0x0f8068
+  pearl           | "All alike"              | 0xd8d2c8   | 0xd8d2c8
+  stripes         | "Dyed in stripes"        | 0          | 0
+  motion          | "The sliding layer"      | 0x5a6680   | 0x39435a
 }
 
 // A palette, in the form that a shader needs.
 pub type Paint { palette: Palette, small: Rgb, large: Rgb }
 
 pub fn Palette.paint(self) -> Paint {
-  Paint { palette: self, small: srgb(self.small), large: srgb(self.large) }
+  Paint { palette: self, small: srgb(@small), large: srgb(@large) }
 }
 
 pub fn Paint.color_of(self, bead: BeadView) -> Rgb {
@@ -33,7 +33,10 @@ const dyes = [srgb(0x8a4be0), srgb(0xf0416c), srgb(0xffb52e), srgb(0x2fd0a0), sr
 
 fn stripe_color(dye: F32) -> Rgb {
   var color = dyes[0]
-  for i in 1..dyes.size { color = color.mix(dyes[i], step(F32(i) / F32(dyes.size), dye)) }
+  for i in 1..dyes.size {
+    color = color.mix(dyes[i], step(F32(i) / F32(dyes.size), dye))
+  }
+
   color
 }
 

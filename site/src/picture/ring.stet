@@ -42,7 +42,8 @@ pub fn Ring.follow(edit self, reading: Reading, seconds: F64) {
 }
 
 fn Lamp.follow(edit self, score: Percent?, share: F32) {
-  // A lamp that's dim takes its level at once, so it doesn't pass through the colors of other scores.
+  // A lamp that's dim takes its level at once, so it doesn't pass through the colors of other
+  // scores.
   if score is some(percent) { @level = mix(F32(percent) / 100, @level, (1 - share) * @lit) }
   @lit = mix(@lit, if score is none { 0 } else { 1 }, share)
 }
@@ -72,7 +73,8 @@ fn Lamp.color(self) -> Rgb {
 }
 
 fn Bar.color_at(self, at: Vec2, stage: Stage) -> Rgba {
-  nearest = @outward * at.dot(@outward).clamp(bar_base, bar_base + longest_bar * @lamp.level * @lamp.lit)
+  nearest =
+    @outward * at.dot(@outward).clamp(bar_base, bar_base + longest_bar * @lamp.level * @lamp.lit)
   @lamp.color()
     .with_alpha(0.8 * coverage((at - nearest).length() - bar_half_width, stage.pixel_size))
 }

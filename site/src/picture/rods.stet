@@ -20,10 +20,7 @@ fn pegs_of(all: [Paddle], stage: Stage) -> gpu.Buffer<Peg> {
   for paddle in all {
     for i, at in paddle.pegs {
       along = (if i == 0 { at } else { at - paddle.pegs[i - 1] }).to_f32().normalize_or_zero()
-      pegs.push(Peg {
-        at: at.to_f32().rotate(turn),
-        across: along.perpendicular().rotate(turn),
-      })
+      pegs.push(Peg { at: at.to_f32().rotate(turn), across: along.perpendicular().rotate(turn) })
     }
   }
 

@@ -10,6 +10,8 @@ pub type Drum { pub readonly beads: List<Bead>, pub readonly angle: F64 }
   claim every bead in @beads { is_inside(bead.at) }
 
 pub fn Drum.new(offered: [Bead], angle: F64 = 0.0) -> Drum {
+  claim if offered.all(bead => is_inside(bead.at)) { result.beads.size == offered.size }
+
   Drum { beads: offered.filter(bead => is_inside(bead.at)), angle }
 }
 

@@ -1,6 +1,7 @@
 import ./beads { direction, point }
 import ./filling { Recipe }
 import ./mixing
+import ./neighbors { Disc }
 import ./paddles { Paddle, pegs_of }
 
 fn Drum.run(edit self, steps: Int, spin: F64, pegs: [Bead] = []) {
@@ -84,5 +85,38 @@ test "scoops keep the beads blended" {
   set_time_limit(5m)
   var drum = Drum(filling.fill(Recipe { fill: 40, small: 35 }, 1))
   drum.run(1500, 0.35, pegs_of(paddles.scoops()))
-  expect (mixing.measure(drum.beads).overall else 0) >= 70
+  expect (mixing.measure(drum.beads).overall else 0) >= 75
+}
+
+// Walks along an arc through the bed, and counts each time that it goes from mostly large beads to
+// mostly small ones. An arc through a plain core would do that once at most.
+fn Drum.count_petals(self) -> Int {
+  var petals = 0, is_in_petal = false
+  for step in 0..70 {
+    spot = direction(F64(step) * 0.05 - @angle) * 80.0
+    near = @beads.filter(bead => (bead.at - spot).length() < 8.0)
+    small_area = near.filter(bead => bead.size == :small).sum(bead => bead.size.area())
+    share = small_area / max(near.sum(bead => bead.size.area()), 100.0)
+    if share > 0.7 and not is_in_petal { petals += 1 }
+    is_in_petal = share > (if is_in_petal { 0.2 } else { 0.7 })
+  }
+
+  petals
+}
+
+test "three slow turns make petals, under a layer that stays thin" {
+  set_time_limit(10m)
+  var drum = Drum(filling.fill(Recipe { fill: 55, small: 45 }, 1), angle: 0.25)
+  drum.run(6400, 0.178)
+  expect 3 <= drum.count_petals() <= 6
+  expect (drum.count(:small), drum.count(:large)) == (5011, 1265)
+  expect drum.beads.count(bead => bead.velocity.length() > 0.0) < drum.beads.size / 5
+
+  // No bead has come to hide inside another, or inside the wall.
+  discs = drum.beads.map(bead => Disc { at: bead.at, radius: bead.size.radius })
+  expect discs.all(disc => disc.at.length() + disc.radius < 150.01)
+  for pair in neighbors.pairs(discs) {
+    (a, b) = (discs[pair.first], discs[pair.second])
+    expect (a.at - b.at).length() > max(a.radius, b.radius)
+  }
 }
