@@ -1,45 +1,12 @@
 import math { tau }
-import test_tabs { BrowserTab, TestColor, css, open_blank_tab, open_tab, wait }
-import ./rules/beads { Point, direction, point }
+import test_tabs { TestColor, css, open_tab, wait }
+import ./rules/beads { direction, point }
+import ./viewer {
+  bars_near, census, color_at, colors_near, is_blue, is_dark, is_gold, is_green, is_red, is_silver,
+  is_turning, on_gauge, open_drum, pixel_of, point_at, run_for, shown_score,
+}
 
 with test_tabs
-
-fn open_drum() -> BrowserTab {
-  tab = open_blank_tab()
-  tab.add_gpu()
-  tab.resize(900, 570)
-  tab.visit("/")
-  wait(50ms)
-  tab
-}
-
-// Lets time pass, and only draws the end of it.
-fn run_for(tab: BrowserTab, time: Duration) {
-  tab.set_gpu_drawing(false)
-  wait(time)
-  tab.set_gpu_drawing(true)
-  wait(40ms)
-}
-
-// The canvas's shorter side shows 380 of the world's units, with the axle in the middle.
-fn pixel_of(tab: BrowserTab, at: Point) -> Point {
-  box = tab.bounding_box(css("canvas"))
-  point(box.width, box.height) / 2.0 + at * (min(box.width, box.height) / 380.0)
-}
-
-fn color_at(tab: BrowserTab, at: Point) -> TestColor {
-  pixel = pixel_of(tab, at)
-  tab.color_at(css("canvas"), pixel.x, pixel.y)
-}
-
-// Twenty colors, from a few beads' widths around a place.
-fn colors_near(tab: BrowserTab, at: Point) -> List<TestColor> {
-  List.filled_by(20, k => color_at(tab, at + direction(F64(k) * 2.4) * (F64(k) * 0.4)))
-}
-
-fn is_gold(color: TestColor) -> Bool { Int(color.r) > Int(color.b) + 40 and color.g > color.b }
-fn is_blue(color: TestColor) -> Bool { Int(color.b) > Int(color.r) + 40 and color.b > color.g }
-fn is_dark(color: TestColor) -> Bool { max(color.r, max(color.g, color.b)) < 75 }
 
 test "the first picture has both sizes of bead below, air above, and a rim around them" {
   set_time_limit(12m)
@@ -66,20 +33,6 @@ test "a browser with no GPU is told so" {
   expect open_tab("/").is_visible("This page needs WebGPU.")
 }
 
-fn is_green(color: TestColor) -> Bool { Int(color.g) > Int(color.r) + 60 and color.g > color.b }
-
-fn shown_score(tab: BrowserTab) -> Int {
-  tab.texts(css(".score strong"))[0].cut('%').0.to_int() else panic("there's no score")
-}
-
-// The gauge runs clockwise over 0.86 of a turn, and has its middle at the top.
-fn on_gauge(percent: Int) -> Point { direction((F64(percent - 50) * 0.0086 - 0.25) * tau) * 179.0 }
-
-// A few degrees of the ring's bars, at half of their full length.
-fn bars_near(tab: BrowserTab, angle: F64) -> List<TestColor> {
-  List.filled_by(8, k => color_at(tab, direction(angle + F64(k) * 0.01) * 166.0))
-}
-
 test "a fresh blend lights the whole gauge, and the bars beside the beads" {
   set_time_limit(12m)
   tab = open_drum()
@@ -90,15 +43,6 @@ test "a fresh blend lights the whole gauge, and the bars beside the beads" {
   // The bars have turned with the bed, so they're lit just above nine o'clock and not below three.
   expect bars_near(tab, 0.25 * tau).any(is_green) and bars_near(tab, 0.52 * tau).any(is_green)
   expect bars_near(tab, 0.75 * tau).all(is_dark) and bars_near(tab, 0.97 * tau).all(is_dark)
-}
-
-fn census(tab: BrowserTab) -> Text { tab.texts(css(".census"))[0] }
-
-fn is_turning(tab: BrowserTab) -> Bool {
-  run_for(tab, 200ms)
-  before = colors_near(tab, point(0.0, 110.0))
-  run_for(tab, 100ms)
-  colors_near(tab, point(0.0, 110.0)) != before
 }
 
 test "the sliders choose the beads, and layers put the small ones on top" {
@@ -136,15 +80,6 @@ test "in reverse the bed climbs the other wall, and Hurry gets it there sooner" 
   run_for(tab, 1300ms)
   expect colors_near(tab, point(110.0, -35.0)).any(is_blue)
   expect colors_near(tab, point(-110.0, -15.0)).all(is_dark)
-}
-
-fn is_silver(color: TestColor) -> Bool {
-  color.g > 140 and (Int(color.r) - Int(color.b)).abs() < 25
-}
-
-fn point_at(tab: BrowserTab, at: Point) {
-  pixel = pixel_of(tab, at)
-  tab.point_at(css("canvas"), pixel.x, pixel.y)
 }
 
 test "a stroke makes a paddle and its copies, which turn with the drum and can be undone" {
@@ -199,8 +134,6 @@ test "the oldest paddles make room for new ones" {
   tab.click("Clear")
   expect tab.is_visible("None yet")
 }
-
-fn is_red(color: TestColor) -> Bool { Int(color.r) > Int(color.g) + 50 }
 
 // The bed is layered, so a score that went by color would leap when the beads all look alike.
 test "colors change the picture and not the score" {

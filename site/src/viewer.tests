@@ -1,0 +1,79 @@
+// Helpers that open the page, touch it and read its picture.
+import math { tau }
+import test_tabs { BrowserTab, TestColor, css, open_blank_tab, wait }
+import ./rules/beads { Point, direction, point }
+
+pub fn open_drum() -> BrowserTab {
+  tab = open_blank_tab()
+  tab.add_gpu()
+  tab.resize(900, 570)
+  tab.visit("/")
+  wait(50ms)
+  tab
+}
+
+// Lets time pass, and only draws the end of it.
+pub fn run_for(tab: BrowserTab, time: Duration) {
+  tab.set_gpu_drawing(false)
+  wait(time)
+  tab.set_gpu_drawing(true)
+  wait(40ms)
+}
+
+// The canvas's shorter side shows 380 of the world's units, with the axle in the middle.
+pub fn pixel_of(tab: BrowserTab, at: Point) -> Point {
+  box = tab.bounding_box(css("canvas"))
+  point(box.width, box.height) / 2.0 + at * (min(box.width, box.height) / 380.0)
+}
+
+pub fn color_at(tab: BrowserTab, at: Point) -> TestColor {
+  pixel = pixel_of(tab, at)
+  tab.color_at(css("canvas"), pixel.x, pixel.y)
+}
+
+// Twenty colors, from a few beads' widths around a place.
+pub fn colors_near(tab: BrowserTab, at: Point) -> List<TestColor> {
+  List.filled_by(20, k => color_at(tab, at + direction(F64(k) * 2.4) * (F64(k) * 0.4)))
+}
+
+pub fn shown_score(tab: BrowserTab) -> Int {
+  tab.texts(css(".score strong"))[0].cut('%').0.to_int() else panic("there's no score")
+}
+
+// The gauge runs clockwise over 0.86 of a turn, and has its middle at the top.
+pub fn on_gauge(percent: Int) -> Point {
+  direction((F64(percent - 50) * 0.0086 - 0.25) * tau) * 179.0
+}
+
+// A few degrees of the ring's bars, at half of their full length.
+pub fn bars_near(tab: BrowserTab, angle: F64) -> List<TestColor> {
+  List.filled_by(8, k => color_at(tab, direction(angle + F64(k) * 0.01) * 166.0))
+}
+
+pub fn census(tab: BrowserTab) -> Text { tab.texts(css(".census"))[0] }
+
+pub fn is_turning(tab: BrowserTab) -> Bool {
+  run_for(tab, 200ms)
+  before = colors_near(tab, point(0.0, 110.0))
+  run_for(tab, 100ms)
+  colors_near(tab, point(0.0, 110.0)) != before
+}
+
+pub fn point_at(tab: BrowserTab, at: Point) {
+  pixel = pixel_of(tab, at)
+  tab.point_at(css("canvas"), pixel.x, pixel.y)
+}
+
+pub fn is_gold(color: TestColor) -> Bool { Int(color.r) > Int(color.b) + 40 and color.g > color.b }
+
+pub fn is_blue(color: TestColor) -> Bool { Int(color.b) > Int(color.r) + 40 and color.b > color.g }
+
+pub fn is_dark(color: TestColor) -> Bool { max(color.r, max(color.g, color.b)) < 75 }
+
+pub fn is_green(color: TestColor) -> Bool { Int(color.g) > Int(color.r) + 60 and color.g > color.b }
+
+pub fn is_silver(color: TestColor) -> Bool {
+  color.g > 140 and (Int(color.r) - Int(color.b)).abs() < 25
+}
+
+pub fn is_red(color: TestColor) -> Bool { Int(color.r) > Int(color.g) + 50 }
