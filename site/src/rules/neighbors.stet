@@ -34,14 +34,11 @@ pub fn pairs(discs: [Disc]) -> List<Pair> {
   var latest = List.filled(cells.cell_count(), nobody), earlier = List.filled(discs.size, nobody)
   var found = List<Pair>()
   for second, disc in discs {
-    invariant are_all_neighbors(found, discs)
     invariant every seen in latest { seen < second }
     invariant every seen in earlier { seen < second }
 
     cell = cells.cell_of(disc.at)
     for offset in around {
-      invariant are_all_neighbors(found, discs)
-
       var first = latest[cell + offset]
       while first != nobody {
         invariant are_all_neighbors(found, discs) and first < second
