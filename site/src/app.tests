@@ -107,13 +107,15 @@ test "a stroke makes a paddle and its copies, which turn with the drum and can b
   expect is_dark(color_at(tab, carried)) and tab.is_disabled("Undo")
 }
 
-test "scoops carry beads to the top of the drum, even after a refill" {
+test "scoops carry beads to the top of the drum, whether they're fitted before a refill or after" {
   set_time_limit(12m)
   tab = open_drum()
-  tab.click("Scoops")
-  wait(20ms)
   tab.type("Fill", "20")
-  tab.click("Refill blended")
+  for button in each(["Scoops", "Refill blended"], ["Refill blended", "Scoops"]) {
+    tab.click(button)
+    wait(20ms)
+  }
+
   tab.type("Speed", "11")
   run_for(tab, 3s)
   high_up = List.filled_by(60, k => color_at(tab, direction(-2.7 + F64(k) * 0.022) * 115.0))
@@ -155,6 +157,18 @@ test "colors change the picture and not the score" {
 
   expect colors_near(tab, point(-60.0, 90.0)).count(is_red) >= 10
   expect colors_near(tab, point(60.0, 90.0)).count(is_green) >= 10
+}
+
+test "stripes are dyed upright, however far the drum has turned" {
+  set_time_limit(12m)
+  tab = open_drum()
+  tab.click("Sun")
+  tab.type("Speed", "15")
+  run_for(tab, 1300ms)
+  tab.click("Dyed in stripes")
+  wait(20ms)
+  expect colors_near(tab, point(-60.0, 0.0)).count(is_red) >= 10
+  expect colors_near(tab, point(60.0, 0.0)).count(is_green) >= 10
 }
 
 test "one palette lights up the sliding layer alone" {
