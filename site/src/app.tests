@@ -257,3 +257,24 @@ test "a dotted line shows where a paddle would go" {
   wait(20ms)
   expect not on_line.all(at => is_dark(color_at(tab, at)))
 }
+
+test "once a full, fast drum has stopped, only the band along its surface is lit" {
+  set_time_limit(12m)
+  tab = open_drum()
+  tab.type("Fill", "85")
+  tab.type("Small beads' share", "90")
+  tab.type("Speed", "12")
+  run_for(tab, 7s)
+  tab.type("Speed", "0")
+  tab.click("The sliding layer")
+  run_for(tab, 8s)
+
+  // These go down the middle of the drum, five units apart, so ten are a sixth of its width.
+  colors = List.filled_by(59, k => color_at(tab, point(0.0, F64(k) * 5.0 - 145.0)))
+  surface = colors.find_where(is_red) else panic("nothing is lit")
+  expect colors[..surface].all(is_dark)
+  expect not colors[surface + 10..].any(is_red)
+  for k in 0..12 {
+    expect not colors_near(tab, direction(F64(k) * tau / 22.0) * 138.0).any(is_red)
+  }
+}
