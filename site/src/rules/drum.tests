@@ -1,4 +1,5 @@
 import ./beads { direction, point }
+import ./bed
 import ./filling { Recipe }
 import ./mixing
 import ./neighbors { Disc }
@@ -26,6 +27,26 @@ test "the surface slides while the mass below it keeps its shape" {
     if bead.at.y > 45.0 { expect drum.beads[i] == bead }
     if bead.at.y < 5.0 and bead.at.x.abs() < 80.0 { expect drum.beads[i].at.x > bead.at.x + 2.0 }
   }
+}
+
+// The beads take turns at the velocities, which reach beyond the top speed.
+test "no deep bead moves, whatever speed it had" (
+  recipe: Recipe,
+  velocity: (i8, i8),
+  others: List<(i8, i8)>,
+  spin: i8,
+) {
+  set_time_limit(5m)
+  velocities = (others + [velocity]).map(((x, y)) => point(F64(x), F64(y)) * 4.0)
+  var start = filling.fill(recipe, 1)
+  for i in 0..start.size { start[i].velocity = velocities[i % velocities.size] }
+
+  var drum = Drum(start)
+  drum.turn(F64(spin) / 60.0)
+
+  // Depth goes by where the beads began, since the surface may have been flung about.
+  for i, bead in drum.beads { start[i].velocity = (bead.at - start[i].at) / step_seconds }
+  expect bed.count_deep_and_moving(Drum(start)) == 0
 }
 
 test "beads that start in the same place come apart" {
