@@ -19,7 +19,9 @@ It needs a browser that has WebGPU.
 
 **Turning never loses or duplicates a bead.** It's proved that a step leaves as many beads of each size as there were, and changes no bead's size. It's also proved that every bead's center is inside the wall. That holds because the drum checks each move on every step, and refuses one that would end outside. Adding a bead is proved to leave the others as they were.
 
-**Beads sift past each other only in the sliding layer.** It's proved that a bead outside the layer keeps exactly its place in the drum. Finding the layer is only tested. It's the beads that are near open air, which includes a hollow under a paddle, and those that are moving too fast to lock. So it's thin at low speeds, and takes in much of the drum at the highest.
+**Beads sift past each other only in the sliding layer.** It's proved that a bead outside the layer keeps exactly its place in the drum. Finding the layer is only tested. It's the beads that are near open air, which includes a hollow under a paddle, and those a little deeper that are moving too fast to lock. So it's thin at low speeds, and takes in all the thrown beads at the highest.
+
+**The solid mass of a stopped drum is still.** Within 5 seconds of a drum without paddles coming to rest, no bead moves that's more than a sixth of the drum's width below the surface. That's only tested.
 
 **The score comes from actual neighbors, and ignores the colors.** Two beads are neighbors if the gap between them is under half a small bead's width. The score is how often neighbors differ in size, as a share of how often they would by chance, up to 100%. It's proved that every pair that the search finds is two different beads that are that close. That it finds each pair exactly once is tested against trying them all, and the score is tested on rows of beads that were worked out by hand. The beads that it's given have no color, and a page test checks that changing the colors leaves it alone.
 

@@ -1,5 +1,5 @@
-// Finds the sliding layer. It's wherever beads are near open air, or are still moving too fast to
-// lock. All the others are the solid mass, which turns with the drum.
+// Finds the sliding layer. It's wherever beads are near open air, and a little deeper where they're
+// moving too fast to lock. All the others are the solid mass, which turns with the drum.
 import ./beads { Bead, Point, wall_radius }
 import ./grid { Grid }
 
@@ -11,13 +11,19 @@ const footing_depth = 9.0
 
 const locking_speed = 40.0
 
+// Beyond this distance from open air a bead locks, however fast it is. Even under a slope, that's
+// less than a sixth of the drum's width below the surface.
+const locking_depth = 40.0
+
 // A place is open air if beads cover less than this share of the nine cells around it.
 const air_density = 0.3
 
 const cell_size = 3.3
-const cells = Grid(cell_size, ((depth + footing_depth) / cell_size).ceil().to_int_clamped())
+const longest_reach = max(depth + footing_depth, locking_depth)
+const cells = Grid(cell_size, (longest_reach / cell_size).ceil().to_int_clamped())
 const around = cells.offsets_within(1.5)
 const within_layer = cells.offsets_within(depth / cell_size)
+const within_locking_depth = cells.offsets_within(locking_depth / cell_size)
 const within_footing = cells.offsets_within(footing_depth / cell_size)
 
 // The cells along the wall are left out, since the emptiness beyond it isn't air.
@@ -32,10 +38,13 @@ pub type Zone = sliding | footing | deep
 pub type Layer { is_sliding: List<Bool>, is_in_reach: List<Bool> }
 
 pub fn find(all: [Bead], pegs: [Bead] = []) -> Layer {
-  var is_sliding = widened(open_air(all, pegs), within_layer)
+  is_air = open_air(all, pegs)
+  var is_sliding = widened(is_air, within_layer)
   for bead in all {
     is_fast = bead.velocity.length_squared() > locking_speed * locking_speed
-    if is_fast { is_sliding[cells.cell_of(bead.at)] = true }
+    if not is_fast { continue }
+    cell = cells.cell_of(bead.at)
+    is_sliding[cell] = is_sliding[cell] or within_locking_depth.any(offset => is_air[cell + offset])
   }
 
   Layer { is_in_reach: widened(is_sliding, within_footing), is_sliding }

@@ -30,11 +30,18 @@ test "the beads around a hollow are free to fall into it" {
   expect find(bed).zone_at(point(60.0, 100.0)) == :deep
 }
 
-test "a fast bead stays in the layer until it slows" {
+test "a fast bead just under the layer stays in it until it slows" {
   var bed = half_full()
-  bed[0].velocity = point(41.0, 0.0)
-  expect find(bed).zone_at(bed[0].at) == :sliding
-  bed[0].velocity = point(39.0, 0.0)
+  i = bed.find_where(bead => bead.at.y < 30.0) else panic("the bed is too low")
+  bed[i].velocity = point(41.0, 0.0)
+  expect find(bed).zone_at(bed[i].at) == :sliding
+  bed[i].velocity = point(39.0, 0.0)
+  expect find(bed).zone_at(bed[i].at) == :deep
+}
+
+test "a fast bead at the bottom of the drum is locked" {
+  var bed = half_full()
+  bed[0].velocity = point(400.0, 0.0)
   expect find(bed).zone_at(bed[0].at) == :deep
 }
 
