@@ -258,7 +258,7 @@ test "a dotted line shows where a paddle would go" {
   expect not on_line.all(at => is_dark(color_at(tab, at)))
 }
 
-test "once a full, fast drum has stopped, only the band along its surface is lit" {
+test "once a full, fast drum has stopped, it's still full, and only its surface is lit" {
   set_time_limit(12m)
   tab = open_drum()
   tab.type("Fill", "85")
@@ -277,4 +277,7 @@ test "once a full, fast drum has stopped, only the band along its surface is lit
   for k in 0..12 {
     expect not colors_near(tab, direction(F64(k) * tau / 22.0) * 138.0).any(is_red)
   }
+
+  // It was poured to about 90 units above the axle.
+  expect F64(surface) * 5.0 - 145.0 <= -90.0
 }

@@ -1,4 +1,5 @@
 // Helpers that measure the bed as someone looking at the drum would, without asking layer.stet.
+import math { pi }
 import ./beads { Bead, direction, wall_radius }
 import ./drum { Drum }
 import ./neighbors { Disc, Pair }
@@ -44,4 +45,24 @@ pub fn count_deep_and_moving(seen: Drum) -> Int {
   upright.count(
     bead => bead.at.y - surface[column_of(bead)] > deep and bead.velocity.length() > 0.0
   )
+}
+
+// How much of the drum lies below the surface.
+pub fn percent_full(seen: Drum) -> F64 {
+  var area = 0.0
+  for column, top in surface_of(upright_beads(seen)) {
+    x = (F64(column) + 0.5) * column_width - wall_radius
+    bottom = (wall_radius * wall_radius - x * x).sqrt()
+    area += column_width * (bottom - top.clamp(-bottom, bottom))
+  }
+
+  100.0 * area / (pi * wall_radius * wall_radius)
+}
+
+// A pair is crushed if one bead's center is inside the other bead.
+pub fn count_crushed(all: [Bead]) -> Int {
+  pairs_of(all).count(pair => {
+    (a, b) = (all[pair.first], all[pair.second])
+    (a.at - b.at).length() < max(a.size.radius, b.size.radius)
+  })
 }

@@ -3,27 +3,35 @@ import math { tau }
 import ./bed
 import ./drum { Drum }
 import ./filling { Recipe }
+import ./mixing
 
 const steps_per_second = 60
 
-type Run { drum: Drum, spin: F64 = 0.0 }
+type Run { drum: Drum, percent_poured: F64, spin: F64 = 0.0, steps: Int = 0 }
 
 // It starts at a tilt, as the page's drum does.
 fn Run.new(recipe: Recipe, seed: Int = 1) -> Run {
-  Run { drum: Drum(filling.fill(recipe, seed), angle: 0.25) }
+  poured = filling.fill(recipe, seed)
+  Run { drum: Drum(poured, angle: 0.25), percent_poured: bed.percent_full(Drum(poured)) }
 }
 
-// The motor changes speed as quickly as the page's does.
+// The motor changes speed as quickly as the page's does. Turning or stopped, there may be one
+// crushed pair for each 100 beads. Counting them is slow, so it's done on every tenth step.
 fn Run.step(edit self, rpm: F64) {
   @spin += (rpm * tau / 60.0 - @spin).clamp(-0.03, 0.03)
   @drum.turn(@spin)
+  @steps += 1
+  if @steps % 10 == 0 {
+    expect bed.count_crushed(@drum.beads) <= @drum.beads.size / 100
+  }
 }
 
 fn Run.turn(edit self, rpm: F64, seconds: Int) {
   for _ in 0..seconds * steps_per_second { @step(rpm) }
 }
 
-// From five seconds after the drum comes to rest, its deep beads have to be still.
+// From five seconds after the drum comes to rest, its deep beads have to be still. In the end,
+// the bed may have shrunk by 3% of the drum.
 fn Run.stop(edit self, seconds: Int) {
   while @spin != 0.0 { @step(0.0) }
   @turn(0.0, 5)
@@ -31,6 +39,8 @@ fn Run.stop(edit self, seconds: Int) {
     @step(0.0)
     expect bed.count_deep_and_moving(@drum) == 0
   }
+
+  expect bed.percent_full(@drum) >= @percent_poured - 3.0
 }
 
 test "no buried pocket churns after a full, fast drum has stopped" {
@@ -38,4 +48,32 @@ test "no buried pocket churns after a full, fast drum has stopped" {
   var run = Run(Recipe { fill: 85, small: 90 })
   run.turn(10.0, 7)
   run.stop(8)
+}
+
+test "beads keep their room in a fast drum" {
+  set_time_limit(10m)
+  (fill, small, rpm, counts) = each(
+    (55, 45, 10.0, (5011, 1265)),
+    (55, 45, 20.0, (5011, 1265)),
+    (70, 70, 10.0, (9922, 878)),
+    (85, 90, 10.0, (15_491, 355)),
+    (85, 90, -20.0, (15_491, 355)),
+  )
+
+  var run = Run(Recipe { fill, small })
+  run.turn(rpm, 20)
+  run.stop(10)
+  expect (run.drum.count(:small), run.drum.count(:large)) == counts
+}
+
+test "Storm throws its beads, and neither sorts nor crushes them" {
+  set_time_limit(10m)
+  var run = Run(Recipe { fill: 30, small: 45 })
+  run.turn(20.0, 20)
+
+  // The bed climbs the left wall, so only a thrown bead gets to the upper right.
+  expect bed.upright_beads(run.drum).count(bead => bead.at.x > 0.0 and bead.at.y < 0.0) >= 20
+  expect (mixing.measure(run.drum.beads).overall else 0) >= 85
+  run.stop(10)
+  expect (run.drum.count(:small), run.drum.count(:large)) == (2733, 690)
 }
