@@ -1,5 +1,6 @@
 // Whole runs of a drum without paddles: it's filled, turned, stopped and left to stand.
 import math { tau }
+import random
 import ./bed
 import ./drum { Drum }
 import ./filling { Recipe }
@@ -76,4 +77,23 @@ test "Storm throws its beads, and neither sorts nor crushes them" {
   expect (mixing.measure(run.drum.beads).overall else 0) >= 85
   run.stop(10)
   expect (run.drum.count(:small), run.drum.count(:large)) == (2733, 690)
+}
+
+// A run takes seconds, so there are only as many draws as seeds.
+test "any beads keep their room at any speeds, and then lie still" {
+  set_time_limit(20m)
+  seed = each(1..=12)
+  var rng = random.new(seed)
+  recipe = Recipe { fill: 10 + rng.below(76), small: 10 + rng.below(81), is_layered: seed % 3 == 0 }
+  var run = Run(recipe, seed)
+  for _ in 0..3 { run.turn(F64(rng.below(41) - 20), 4) }
+  run.stop(6)
+}
+
+test "beads keep their room at the ends of the sliders, even if the motor is reversed" {
+  set_time_limit(10m)
+  var run = Run(Recipe { fill: each(10, 85), small: each(10, 90) })
+  run.turn(20.0, 5)
+  run.turn(-20.0, 5)
+  run.stop(6)
 }
