@@ -19,6 +19,8 @@ It needs a browser that has WebGPU.
 
 **Turning never loses or duplicates a bead.** It's proved that a step leaves as many beads of each size as there were, and changes no bead's size. It's also proved that every bead's center is inside the wall. That holds because the drum checks each move on every step, and refuses one that would end outside. Adding a bead is proved to leave the others as they were.
 
+**Beads keep their room at every speed.** A pair is crushed if one bead's center is inside the other bead. A drum without paddles, turning or stopped, has at most one such pair for each 100 beads, and its bed at rest is never smaller than it was poured by more than 3% of the drum. That's only tested, on drawn settings and at the ends of the sliders.
+
 **Beads sift past each other only in the sliding layer.** It's proved that a bead outside the layer keeps exactly its place in the drum. Finding the layer is only tested. It's the beads that are near open air, which includes a hollow under a paddle, and those a little deeper that are moving too fast to lock. So it's thin at low speeds, and takes in all the thrown beads at the highest.
 
 **The solid mass of a stopped drum is still.** Within 5 seconds of a drum without paddles coming to rest, no bead moves that's more than a sixth of the drum's width below the surface. That's only tested.
@@ -29,7 +31,7 @@ The proofs are about calls that return. All of the motion is only tested: that t
 
 ## How it works
 
-Only the sliding layer is simulated, as discs that collide. Discs in a plane leave fewer gaps than real beads do, so a small bead is nudged downward as it slides past a large one. Nothing places the petals. They grow because large beads grip each other and small ones are slippery. A paddle that's drawn through the solid mass lies over its beads until they next come loose.
+Only the sliding layer is simulated, as discs that collide. The faster they move, the more finely each step is cut, which keeps them from sinking into each other. So a fast drum takes more work than a slow one, and a computer that can't keep up shows it in slow motion. Discs in a plane leave fewer gaps than real beads do, so a small bead is nudged downward as it slides past a large one. Nothing places the petals. They grow because large beads grip each other and small ones are slippery. A paddle that's drawn through the solid mass lies over its beads until they next come loose.
 
 The code is in site/src.
 

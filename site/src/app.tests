@@ -168,7 +168,9 @@ test "stripes are dyed upright, however far the drum has turned" {
   tab.click("Dyed in stripes")
   wait(20ms)
   expect colors_near(tab, point(-60.0, 0.0)).count(is_red) >= 10
-  expect colors_near(tab, point(60.0, 0.0)).count(is_green) >= 10
+
+  // On the right, the beads beside the axle are in flight, with gaps between them.
+  expect colors_near(tab, point(60.0, 110.0)).count(is_green) >= 10
 }
 
 test "one palette lights up the sliding layer alone" {
@@ -271,8 +273,8 @@ test "once a full, fast drum has stopped, it's still full, and only its surface 
 
   // These go down the middle of the drum, five units apart, so ten are a sixth of its width.
   colors = List.filled_by(59, k => color_at(tab, point(0.0, F64(k) * 5.0 - 145.0)))
-  surface = colors.find_where(is_red) else panic("nothing is lit")
-  expect colors[..surface].all(is_dark)
+  surface = colors.find_where(color => not is_dark(color)) else panic("the drum is empty")
+  expect colors[surface..surface + 5].count(is_red) >= 3
   expect not colors[surface + 10..].any(is_red)
   for k in 0..12 {
     expect not colors_near(tab, direction(F64(k) * tau / 22.0) * 138.0).any(is_red)

@@ -2,7 +2,8 @@
 // and their velocities are worked out afterward from how far they moved.
 import ./beads { BeadSize, Point, wall_radius }
 
-pub const tick_seconds = 1.0 / 480.0
+// A contact pushes once in each tick, so ticks of half the length make beads four times as hard.
+pub const longest_tick_seconds = 1.0 / 480.0
 
 // Large beads grip each other, and small ones are slippery. That difference is what grows petals:
 // the large ones pile into a dam, which holds until enough small ones have pooled behind it.
@@ -14,8 +15,9 @@ const wall_friction = 1.0
 const sifting = 0.33
 const sifting_speed = 40.0
 
-// Deeper overlaps are undone over several ticks, so that they don't fling beads apart.
-const largest_push = 0.4
+// Deeper overlaps are undone over several ticks, so that they don't fling beads apart. A contact
+// gives way under a load that needs more than this, so a lower limit lets beads be crushed.
+const largest_push = 0.7
 
 // `before` is where the tick began. `mobility` is one over the mass, and is 0.0 if the body is held
 // in place.
@@ -24,7 +26,7 @@ pub data Body { size: BeadSize, at: Point, before: Point, mobility: F64 }
 pub inline fn Body.moved(self) -> Point { @at - @before }
 
 // How far to move `a` relative to `b`, or none if they don't touch.
-pub inline fn between(a: Body, b: Body, down: Point) -> Point? {
+pub inline fn between(a: Body, b: Body, down: Point, tick_seconds: F64) -> Point? {
   (apart, reach) = (a.at - b.at, a.size.radius + b.size.radius)
   if apart.length_squared() >= reach * reach { return none }
 
@@ -37,15 +39,16 @@ pub inline fn between(a: Body, b: Body, down: Point) -> Point? {
   slip = moved.dot(tangent)
   normal * push + match (a.size, b.size) {
     (:small, :small) => Point.zero()
-    (:small, :large) => down * sifted(slip)
-    (:large, :small) => down * -sifted(slip)
+    (:small, :large) => down * sifted(slip, tick_seconds)
+    (:large, :small) => down * -sifted(slip, tick_seconds)
     (:large, :large) => tangent * -gripped(slip, push * large_friction)
   }
 }
 
-inline fn sifted(slip: F64) -> F64 {
+// The same nudge sorts harder beads more quickly, so it shrinks with the tick.
+inline fn sifted(slip: F64, tick_seconds: F64) -> F64 {
   haste = slip / (sifting_speed * tick_seconds)
-  sifting * slip.abs() / (1.0 + haste * haste)
+  sifting * (tick_seconds / longest_tick_seconds) * slip.abs() / (1.0 + haste * haste)
 }
 
 // The part of a slip that friction undoes.

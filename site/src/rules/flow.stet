@@ -1,11 +1,16 @@
 // Moves the beads of the sliding layer through one step.
 import ./beads { Bead, BeadSize, Point, direction }
-import ./contact { Body, tick_seconds }
+import ./contact { Body, longest_tick_seconds }
 import ./neighbors { Disc, Pair }
 
-const ticks_per_step = 8
+// A step is cut into ticks. Faster beads hit harder, and need more ticks to keep their room. The
+// aim is for a typical bead to move by no more than `longest_stride` of its radius in each.
+const fewest_ticks = 8
+const most_ticks = 12
+const longest_stride = 0.18
+
 const ticks_per_search = 4
-pub const step_seconds = tick_seconds * F64(ticks_per_step)
+pub const step_seconds = longest_tick_seconds * F64(fewest_ticks)
 
 const gravity = 1100.0
 const air_drag = 0.3
@@ -21,6 +26,8 @@ table mobility_of(size: BeadSize) -> F64 {
 // Where the `loose` beads are a step later, in the same order. The drum starts at `angle`, and
 // turns by `spin` radians a second.
 pub fn advance(loose: [Bead], held: [Bead], angle: F64, spin: F64) -> List<Bead> {
+  ticks = ticks_for(loose)
+  tick_seconds = step_seconds / F64(ticks)
   var bodies = loose.map(bead => Body {
     size: bead.size,
     at: bead.at,
@@ -33,15 +40,15 @@ pub fn advance(loose: [Bead], held: [Bead], angle: F64, spin: F64) -> List<Bead>
   }
 
   var pairs = List<Pair>()
-  for tick in 0..ticks_per_step {
+  for tick in 0..ticks {
     if tick % ticks_per_search == 0 {
       pairs = neighbors.pairs(bodies.map(body => Disc { at: body.at, radius: body.size.radius }))
       pairs.retain(pair => pair.first < loose.size)
     }
 
     down = direction(-angle - spin * tick_seconds * F64(tick)).perpendicular()
-    for edit body in bodies[..loose.size] { fall(edit body, down, spin) }
-    collide(edit bodies, pairs, down)
+    for edit body in bodies[..loose.size] { fall(edit body, down, spin, tick_seconds) }
+    collide(edit bodies, pairs, down, tick_seconds)
     for edit body in bodies[..loose.size] { body.stay_inside_wall() }
   }
 
@@ -52,9 +59,18 @@ pub fn advance(loose: [Bead], held: [Bead], angle: F64, spin: F64) -> List<Bead>
   })
 }
 
+// The typical stride is a root mean square, so a few stray beads don't make the whole step costly.
+fn ticks_for(loose: [Bead]) -> Int {
+  if loose.is_empty() { return fewest_ticks }
+
+  squares = loose.sum(bead => (bead.velocity / bead.size.radius).length_squared())
+  radii_per_step = (squares / F64(loose.size)).sqrt() * step_seconds
+  (radii_per_step / longest_stride).ceil().to_int_clamped(fewest_ticks, most_ticks)
+}
+
 // Places turn with the drum, so a bead feels the centrifugal and Coriolis forces as well as
 // gravity.
-inline fn fall(edit body: Body, down: Point, spin: F64) {
+inline fn fall(edit body: Body, down: Point, spin: F64, tick_seconds: F64) {
   var velocity = body.moved() / tick_seconds
   turning = body.at * (spin * spin) - velocity.perpendicular() * (2.0 * spin)
   velocity += (down * gravity + turning - velocity * air_drag) * tick_seconds
@@ -64,9 +80,10 @@ inline fn fall(edit body: Body, down: Point, spin: F64) {
   body.at += velocity * tick_seconds
 }
 
-fn collide(edit bodies: [Body], pairs: [Pair], down: Point) {
+fn collide(edit bodies: [Body], pairs: [Pair], down: Point, tick_seconds: F64) {
   for pair in pairs {
-    shift = contact.between(bodies[pair.first], bodies[pair.second], down) else continue
+    shift =
+      contact.between(bodies[pair.first], bodies[pair.second], down, tick_seconds) else continue
     (first, second) = (bodies[pair.first].mobility, bodies[pair.second].mobility)
     share = first / (first + second)
     bodies[pair.first].at += shift * share
