@@ -97,3 +97,11 @@ test "beads keep their room at the ends of the sliders, even if the motor is rev
   run.turn(-20.0, 5)
   run.stop(6)
 }
+
+test "the fullest drum of large beads keeps its air, and goes on sliding at top speed" {
+  set_time_limit(10m)
+  var run = Run(Recipe { fill: 85, small: 10 })
+  run.turn(20.0, 240)
+  expect run.drum.beads.count(bead => bead.velocity.length() > 0.0) > run.drum.beads.size / 20
+  run.stop(10)
+}
