@@ -32,7 +32,8 @@ fn Run.turn(edit self, rpm: F64, seconds: Int) {
 }
 
 // From five seconds after the drum comes to rest, its deep beads have to be still. In the end,
-// the bed may have shrunk by 3% of the drum.
+// the bed may have shrunk by 3% of the drum. It may have swollen, but not by enough to take the
+// last of the fullest drum's air.
 fn Run.stop(edit self, seconds: Int) {
   while @spin != 0.0 { @step(0.0) }
   @turn(0.0, 5)
@@ -41,7 +42,7 @@ fn Run.stop(edit self, seconds: Int) {
     expect bed.count_deep_and_moving(@drum) == 0
   }
 
-  expect bed.percent_full(@drum) >= @percent_poured - 3.0
+  expect @percent_poured - 3.0 <= bed.percent_full(@drum) <= @percent_poured + 12.0
 }
 
 test "no buried pocket churns after a full, fast drum has stopped" {
