@@ -35,11 +35,11 @@ pub fn Drum.turn(edit self, spin: F64, pegs: [Bead] = []) {
 
   // A bead outside the sliding layer keeps exactly its place in the drum.
   claim every i in 0..before.size {
-    layer.find(before, pegs).zone_at(before[i].at) == :sliding
+    layer.find(before, pegs, spin).zone_at(before[i].at) == :sliding
       or identical(@beads[i].at, before[i].at)
   }
 
-  zones = layer.find(@beads, pegs)
+  zones = layer.find(@beads, pegs, spin)
   sliding = @beads.filter(bead => zones.zone_at(bead.at) == :sliding)
   footing = @beads.filter(bead => zones.zone_at(bead.at) == :footing)
     + pegs.filter(peg => zones.zone_at(peg.at) != :deep)

@@ -15,8 +15,12 @@ const locking_speed = 40.0
 // less than a sixth of the drum's width below the surface.
 const locking_depth = 40.0
 
-// A place is open air if beads cover less than this share of the nine cells around it.
-const air_density = 0.3
+// A place is open air if beads cover less than this share of the nine cells around it. From
+// about 5 rpm, beads lock before they have settled, so smaller gaps have to count too. Otherwise
+// a full drum would bury all of its air, and seize.
+fn air_density(spin: F64) -> F64 {
+  if spin.abs() > 0.5 { 0.35 } else { 0.3 }
+}
 
 const cell_size = 3.3
 const longest_reach = max(depth + footing_depth, locking_depth)
@@ -37,8 +41,8 @@ pub type Zone = sliding | footing | deep
 
 pub type Layer { is_sliding: List<Bool>, is_in_reach: List<Bool> }
 
-pub fn find(all: [Bead], pegs: [Bead] = []) -> Layer {
-  is_air = open_air(all, pegs)
+pub fn find(all: [Bead], pegs: [Bead] = [], spin: F64 = 0.0) -> Layer {
+  is_air = open_air(all, pegs, spin)
   var is_sliding = widened(is_air, within_layer)
   for bead in all {
     is_fast = bead.velocity.length_squared() > locking_speed * locking_speed
@@ -55,12 +59,12 @@ pub fn Layer.zone_at(self, at: Point) -> Zone {
   if @is_sliding[cell] { :sliding } else if @is_in_reach[cell] { :footing } else { :deep }
 }
 
-fn open_air(all: [Bead], pegs: [Bead]) -> List<Bool> {
+fn open_air(all: [Bead], pegs: [Bead], spin: F64) -> List<Bool> {
   var covered = List.filled(cells.cell_count(), 0.0)
   for bead in all { covered[cells.cell_of(bead.at)] += bead.size.area() }
   for peg in pegs { covered[cells.cell_of(peg.at)] += peg.size.area() }
 
-  most = air_density * 9.0 * cell_size * cell_size
+  most = air_density(spin) * 9.0 * cell_size * cell_size
   List.filled_by(
     covered.size,
     cell => is_interior[cell] and around.sum(offset => covered[cell + offset]) < most,

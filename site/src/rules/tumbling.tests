@@ -2,9 +2,11 @@
 import math { tau }
 import random
 import ./bed
+import ./beads { direction, point }
 import ./drum { Drum }
 import ./filling { Recipe }
 import ./mixing
+import ./spout
 
 const steps_per_second = 60
 
@@ -105,4 +107,18 @@ test "the fullest drum of large beads keeps its air, and goes on sliding at top 
   run.turn(20.0, 240)
   expect run.drum.beads.count(bead => bead.velocity.length() > 0.0) > run.drum.beads.size / 20
   run.stop(10)
+}
+
+test "a drum that's poured full of large beads by hand goes on sliding" {
+  set_time_limit(10m)
+  var run = Run(Recipe { fill: 10, small: 10 }), rng = random.new(1)
+  for step in 0..110 * steps_per_second {
+    hand = point((F64(step) / 100.0).sin() * 50.0, -130.0).rotate(direction(-run.drum.angle))
+    spout.pour(edit run.drum, :large, hand, [], edit rng)
+    run.step(0.0)
+  }
+
+  expect bed.percent_full(run.drum) > 90.0
+  run.turn(8.0, 90)
+  expect run.drum.beads.count(bead => bead.velocity.length() > 0.0) > run.drum.beads.size / 50
 }
