@@ -141,3 +141,23 @@ test "three slow turns make petals, under a layer that stays thin" {
     expect (a.at - b.at).length() > max(a.radius, b.radius)
   }
 }
+
+test "Sun's middle stays as it was poured, while the rest sorts" {
+  set_time_limit(5m)
+  start = filling.fill(Recipe { fill: 80, small: 35 }, 1)
+  var drum = Drum(start, angle: 0.25)
+  drum.run(2400, 0.314)
+  expect mixing.measure(drum.beads).overall is some(40..=70)
+
+  // The layer comes to about 40 units from the axle.
+  for i, bead in start {
+    if bead.at.length() < 35.0 { expect drum.beads[i] == bead }
+  }
+}
+
+test "Mill makes a blend of two layers" {
+  set_time_limit(10m)
+  var drum = Drum(filling.fill(Recipe { fill: 35, small: 45, is_layered: true }, 1), angle: 0.25)
+  drum.run(2700, 0.419, pegs_of(paddles.scoops()))
+  expect (mixing.measure(drum.beads).overall else 0) >= 75
+}
