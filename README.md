@@ -13,13 +13,13 @@ It needs a browser that has WebGPU.
 
     stet run      # serves it at http://127.0.0.1:8080
     stet prove    # proves the claims
-    stet test     # runs the tests, which take a few minutes and need Chromium
+    stet test     # runs the tests, which take several minutes and need Chromium
 
 ## The rules that it keeps
 
 **Turning never loses or duplicates a bead.** It's proved that a step leaves as many beads of each size as there were, and changes no bead's size. It's also proved that every bead's center is inside the wall. That holds because the drum checks each move on every step, and refuses one that would end outside. Adding a bead is proved to leave the others as they were.
 
-**Beads keep their room at every speed.** A pair is crushed if one bead's center is inside the other bead. A drum without paddles, turning or stopped, has at most one such pair for each 100 beads, and its bed at rest is never smaller than it was poured by more than 3% of the drum. That's only tested, on drawn settings and at the ends of the sliders.
+**Beads keep their room at every speed.** A pair is crushed if one bead's center is inside the other bead. A drum without paddles, turning or stopped, has at most one such pair for each 100 beads, and its bed at rest is never smaller than it was poured by more than 3% of the drum. That's only tested, on drawn settings and at the ends of the sliders. No setting is known to miss these figures. A tumbled bed is looser than a new one, so it does grow: by about 5% of the drum with the opening beads, and by up to about 10% in a full drum of large ones.
 
 **Beads sift past each other only in the sliding layer.** It's proved that a bead outside the layer keeps exactly its place in the drum. Finding the layer is only tested. It's the beads that are near open air, which includes a hollow under a paddle, and those a little deeper that are moving too fast to lock. So it's thin at low speeds, and takes in all the thrown beads at the highest.
 
@@ -27,7 +27,7 @@ It needs a browser that has WebGPU.
 
 **The score comes from actual neighbors, and ignores the colors.** Two beads are neighbors if the gap between them is under half a small bead's width. The score is how often neighbors differ in size, as a share of how often they would by chance, up to 100%. It's proved that every pair that the search finds is two different beads that are that close. That it finds each pair exactly once is tested against trying them all, and the score is tested on rows of beads that were worked out by hand. The beads that it's given have no color, and a page test checks that changing the colors leaves it alone.
 
-The proofs are about calls that return. All of the motion is only tested: that the surface slides, that a core and then petals form, that a still drum doesn't sort, that a paddle holds beads up, and that scoops keep a blend. So is the page. Its tests look in the picture for the beads, the rim, the paddles, the ring and the sliding layer, and read its figures.
+The proofs are about calls that return. All of the motion is only tested: that the surface slides, that a core and then petals form, that a still drum doesn't sort, that a paddle holds beads up, that scoops make and keep a blend, that Sun's middle stays put, that Storm throws its beads, and that a full drum goes on sliding. So is the page. Its tests look in the picture for the beads, the rim, the paddles, the ring and the sliding layer, and read its figures.
 
 ## How it works
 
