@@ -25,6 +25,12 @@ pub fn direction(angle: F64) -> Point { point(angle.cos(), angle.sin()) }
 // A place with a NaN in it isn't inside.
 pub fn is_inside(at: Point) -> Bool { at.length_squared() <= wall_radius * wall_radius }
 
+pub proof fn inside_is_bounded(at: Point) {
+  require is_inside(at)
+
+  claim at.x.abs() <= 150.001 and at.y.abs() <= 150.001
+}
+
 expect is_inside(point(90.0, -120.0))
 expect not is_inside(point(90.0, -120.1))
 expect not is_inside(point(F64.nan(), 0.0))

@@ -14,7 +14,7 @@ pub fn Grid.cell_count(self) -> Size { @side * @side }
 // A place that's off the grid gets the nearest cell that isn't in the margin.
 pub fn Grid.cell_of(self, at: Point) -> Int { @line_of(at.y) * @side + @line_of(at.x) }
 
-fn Grid.line_of(self, coordinate: F64) -> Int {
+pub fn Grid.line_of(self, coordinate: F64) -> Int {
   @margin + ((coordinate + wall_radius) / @cell_size).to_int_clamped(0, @side - 2 * @margin - 1)
 }
 

@@ -1,13 +1,16 @@
 // Finds the discs that touch, or nearly touch.
-import ./beads { BeadSize, Point }
+import ./beads { BeadSize, Point, is_inside }
 import ./grid { Grid }
+
+part proofs/neighbors
 
 // Two discs are neighbors if the gap between them is less than this. It's half the width of a small
 // bead, so nothing fits between neighbors.
 const widest_gap = 1.0
 
-// No disc is larger than a large bead, so a disc's neighbors are in the nine cells around it.
-const cells = Grid(2.0 * BeadSize.large.radius + widest_gap, 1)
+// No disc is larger than a large bead, so a disc's neighbors are in the nine cells around it. The
+// cells are a hair wider than that needs, or rounding could put two neighbors two cells apart.
+const cells = Grid(2.0 * BeadSize.large.radius + widest_gap + 1e-9, 1)
 const around = cells.offsets_within(1.5)
 const nobody = -1
 
@@ -21,28 +24,48 @@ fn are_neighbors(a: Disc, b: Disc) -> Bool {
   (a.at - b.at).length_squared() < reach * reach
 }
 
-spec fn are_all_neighbors(found: [Pair], discs: [Disc]) -> Bool {
-  every pair in found {
-    pair.first < pair.second < discs.size and are_neighbors(discs[pair.first], discs[pair.second])
-  }
+// The pair names two different discs, the earlier one first, and the gap between them is under 1.0.
+pub spec fn is_pair_of_neighbors(pair: Pair, discs: [Disc]) -> Bool {
+  if not (pair.first < pair.second < discs.size) { return false }
+  (a, b) = (discs[pair.first], discs[pair.second])
+  (a.at - b.at).length_squared() < (a.radius + b.radius + 1.0) * (a.radius + b.radius + 1.0)
+}
+
+pub spec fn could_be_bead(disc: Disc) -> Bool {
+  is_inside(disc.at) and 0.0 <= disc.radius <= BeadSize.large.radius
 }
 
 pub fn pairs(discs: [Disc]) -> List<Pair> {
-  claim are_all_neighbors(result, discs)
+  // Nothing is found but neighbors.
+  claim every pair in result { is_pair_of_neighbors(pair, discs) }
+
+  // Among beads in the drum, every pair of neighbors is found, and found once.
+  claim if every disc in discs { could_be_bead(disc) } {
+    every pair: Pair {
+      result.count_of(pair) == Int(is_pair_of_neighbors(pair, discs))
+    }
+  }
 
   // Each cell has a chain of the discs that have been seen in it, from the latest to the earliest.
   var latest = List.filled(cells.cell_count(), nobody), earlier = List.filled(discs.size, nobody)
   var found = List<Pair>()
+  spec homes = discs.map(disc => cells.cell_of(disc.at))
   for second, disc in discs {
-    invariant every seen in latest { seen < second }
-    invariant every seen in earlier { seen < second }
+    invariant chains_start(latest, homes, second) and chains_go_on(earlier, homes, second)
+    invariant has_found(found, discs, homes, second, [], none)
 
     cell = cells.cell_of(disc.at)
-    for offset in around {
+    prove cell == homes[second]
+    for k, offset in around {
+      invariant has_found(found, discs, homes, second, around[..k], none)
+
+      prove not around[..k].has(offset)
       var first = latest[cell + offset]
       while first != nobody {
-        invariant are_all_neighbors(found, discs) and first < second
+        invariant first == nobody or (0 <= first < second and homes[first] == cell + offset)
+        invariant has_found(found, discs, homes, second, around[..k], (offset, first))
 
+        prove are_neighbors(discs[first], disc) == is_findable(Pair { first, second }, discs, homes)
         if are_neighbors(discs[first], disc) { found.push(Pair { first, second }) }
         first = earlier[first]
       }
@@ -52,5 +75,7 @@ pub fn pairs(discs: [Disc]) -> List<Pair> {
     latest[cell] = second
   }
 
+  prove every pair in found { found.count_of(pair) > 0 }
+  proof all_neighbors_are_findable(discs, homes)
   found
 }

@@ -33,3 +33,10 @@ test "every pair in a bed of beads is found once" {
   discs = bed.map(bead => Disc { at: bead.at, radius: bead.size.radius })
   expect sorted_pairs(discs) == pairs_by_trying_all(discs)
 }
+
+// With cells exactly as wide as these discs' reach, rounding put them two cells apart.
+test "neighbors at the very end of their reach are found" {
+  discs = [-69.0, -63.6].map(x => Disc { at: point(x, 0.0), radius: 2.2 })
+  expect are_neighbors(discs[0], discs[1])
+  expect pairs(discs) == [Pair { first: 0, second: 1 }]
+}
