@@ -1,8 +1,10 @@
 // The mixing score: how often neighbors differ in size, as a share of how often they would if the
 // same beads were paired at random. It's worked out from sizes and places alone.
 import math { tau }
-import ./beads { Bead, BeadSize, Point }
-import ./neighbors { Disc }
+import ./beads { Bead, BeadSize, Point, is_inside }
+import ./neighbors { Disc, Pair }
+
+part proofs/mixing
 
 pub const wedge_count = 90
 
@@ -16,6 +18,32 @@ pub type Percent = Int where 0 <= it <= 100
 
 // The wedges go clockwise from the drum's own x axis. A score is none where there's nothing to mix.
 pub data Reading { overall: Percent? = none, wedges: List<Percent?> = [] }
+
+// What a reading should be, by trying every two beads. They're neighbors if the gap between them is
+// under half a small bead's width.
+pub spec fn neighbors_among(all: [Bead]) -> [Pair] {
+  every_pair(all.size).filter(pair => is_close(pair, all))
+}
+
+spec fn is_close(pair: Pair, all: [Bead]) -> Bool {
+  if not (pair.first < pair.second < all.size) { return false }
+  (a, b) = (all[pair.first], all[pair.second])
+  reach = a.size.radius + b.size.radius + 1.0
+  (a.at - b.at).length_squared() < reach * reach
+}
+
+spec fn small_beads_in(pair: Pair, all: [Bead]) -> Int {
+  Int(all.get(pair.first)?.size == :small) + Int(all.get(pair.second)?.size == :small)
+}
+
+// The share of `part` that's mixed, over the chance that two ends drawn from `whole` differ.
+spec fn true_score(part: [Pair], whole: [Pair], all: [Bead]) -> Int? {
+  mixed = part.count(pair => small_beads_in(pair, all) == 1)
+  (ends, small_ends) = (2 * whole.size, whole.sum(pair => small_beads_in(pair, all)))
+  (draws, mixed_draws) = (ends * ends, 2 * small_ends * (ends - small_ends))
+  if part.size * mixed_draws == 0 { return none }
+  min(100 * mixed * draws / (part.size * mixed_draws), 100)
+}
 
 // Pairs of neighbors: both small, one of each, and both large.
 type Tally { small: Size = 0, mixed: Size = 0, large: Size = 0 }
@@ -37,6 +65,7 @@ fn Tally.add(edit self, a: BeadSize, b: BeadSize) {
 fn score(part: Tally, whole: Tally) -> Percent? {
   // Beads that are fully sorted never get any credit.
   claim if part.mixed == 0 { result is none or result == 0 }
+  claim result == exact_score(part, whole)
 
   (small_ends, large_ends) = (2 * whole.small + whole.mixed, 2 * whole.large + whole.mixed)
   by_chance = part.total() * small_ends * large_ends
@@ -46,14 +75,26 @@ fn score(part: Tally, whole: Tally) -> Percent? {
 }
 
 pub fn measure(all: [Bead]) -> Reading {
+  spec truth = neighbors_among(all)
+  claim if every bead in all { is_inside(bead.at) } {
+    result.overall == true_score(truth, truth, all)
+  }
+
   wedge_of_bead = all.map(bead => wedge_of(bead.at))
   var whole = Tally {}, wedges = List.filled(wedge_count, Tally {})
-  for pair in neighbors.pairs(all.map(bead => Disc { at: bead.at, radius: bead.size.radius })) {
+  discs = all.map(bead => Disc { at: bead.at, radius: bead.size.radius })
+  found = neighbors.pairs(discs)
+  for k, pair in found {
+    invariant is_tally_of(whole, found[..k], all)
+
     (a, b) = (all[pair.first].size, all[pair.second].size)
     whole.add(a, b)
     if wedge_of_bead[pair.first] is some(wedge) { wedges[wedge].add(a, b) }
   }
 
+  proof search_finds_the_neighbors(found, discs, all)
+  proof score_is_true(whole, whole, found, found, all)
+  proof order_is_ignored(found, found, truth, truth, all)
   Reading {
     overall: score(whole, whole),
     wedges: List.filled_by(wedge_count, i => score_wedge(wedges, i, whole)),
