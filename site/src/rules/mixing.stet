@@ -21,7 +21,7 @@ pub data Reading { overall: Percent? = none, wedges: List<Percent?> = [] }
 
 // What a reading should be, by trying every two beads. They're neighbors if the gap between them is
 // under half a small bead's width.
-pub spec fn neighbors_among(all: [Bead]) -> [Pair] {
+spec fn neighbors_among(all: [Bead]) -> [Pair] {
   every_pair(all.size).filter(pair => is_close(pair, all))
 }
 
@@ -45,10 +45,36 @@ spec fn true_score(part: [Pair], whole: [Pair], all: [Bead]) -> Int? {
   min(100 * mixed * draws / (part.size * mixed_draws), 100)
 }
 
+// A pair goes with its earlier bead.
+spec fn pairs_in(wedge: Int, whole: [Pair], all: [Bead]) -> [Pair] {
+  whole.filter(pair => pair.first < all.size and wedge_of(all[pair.first].at) == wedge)
+}
+
+spec fn true_wedge_score(wedge: Int, whole: [Pair], all: [Bead]) -> Int? {
+  own = pairs_in(wedge, whole, all)
+  if own.size < 30 { return none }
+  (behind, ahead) = ((wedge + 89) % 90, (wedge + 1) % 90)
+  true_score(pairs_in(behind, whole, all) + own + pairs_in(ahead, whole, all), whole, all)
+}
+
+pub spec fn is_true_reading(reading: Reading, all: [Bead]) -> Bool {
+  is_reading_of(reading, neighbors_among(all), all)
+}
+
+spec fn is_reading_of(reading: Reading, pairs: [Pair], all: [Bead]) -> Bool {
+  reading.overall == true_score(pairs, pairs, all)
+    and reading.wedges.size == 90
+    and every wedge in 0..90 { reading.wedges[wedge] == true_wedge_score(wedge, pairs, all) }
+}
+
 // Pairs of neighbors: both small, one of each, and both large.
 type Tally { small: Size = 0, mixed: Size = 0, large: Size = 0 }
 
 fn Tally.total(self) -> Int { @small + @mixed + @large }
+
+fn Tally.plus(self, other: Tally) -> Tally {
+  Tally { small: @small + other.small, mixed: @mixed + other.mixed, large: @large + other.large }
+}
 
 fn Tally.add(edit self, a: BeadSize, b: BeadSize) {
   claim @total() == old @total() + 1
@@ -75,45 +101,52 @@ fn score(part: Tally, whole: Tally) -> Percent? {
 }
 
 pub fn measure(all: [Bead]) -> Reading {
-  spec truth = neighbors_among(all)
-  claim if every bead in all { is_inside(bead.at) } {
-    result.overall == true_score(truth, truth, all)
-  }
+  claim if every bead in all { is_inside(bead.at) } { is_true_reading(result, all) }
+
+  discs = all.map(bead => Disc { at: bead.at, radius: bead.size.radius })
+  found = neighbors.pairs(discs)
+  reading = read_pairs(found, all)
+  proof search_finds_the_neighbors(found, discs, all)
+  proof reading_ignores_order(reading, found, neighbors_among(all), all)
+  reading
+}
+
+fn read_pairs(pairs: [Pair], all: [Bead]) -> Reading {
+  claim is_reading_of(result, pairs, all)
 
   wedge_of_bead = all.map(bead => wedge_of(bead.at))
   var whole = Tally {}, wedges = List.filled(wedge_count, Tally {})
-  discs = all.map(bead => Disc { at: bead.at, radius: bead.size.radius })
-  found = neighbors.pairs(discs)
-  for k, pair in found {
-    invariant is_tally_of(whole, found[..k], all)
+  for k, pair in pairs {
+    invariant is_tally_of(whole, pairs[..k], all) and are_tallies_of(wedges, pairs[..k], all)
 
     (a, b) = (all[pair.first].size, all[pair.second].size)
+    spec before = wedges
     whole.add(a, b)
     if wedge_of_bead[pair.first] is some(wedge) { wedges[wedge].add(a, b) }
+    proof one_more_is_tallied(before, wedges, pairs[..k], pair, all)
   }
 
-  proof search_finds_the_neighbors(found, discs, all)
-  proof score_is_true(whole, whole, found, found, all)
-  proof order_is_ignored(found, found, truth, truth, all)
-  Reading {
+  reading = Reading {
     overall: score(whole, whole),
     wedges: List.filled_by(wedge_count, i => score_wedge(wedges, i, whole)),
   }
+
+  proof score_is_true(whole, whole, pairs, pairs, all)
+  prove every i in 0..90 { reading.wedges[i] == true_wedge_score(i, pairs, all) } by {
+    wedge_score_is_true(wedges, i, whole, pairs, all)
+  }
+
+  reading
 }
 
 // One wedge has too few pairs for a steady score, so it's pooled with those on either side.
 fn score_wedge(wedges: [Tally], index: Int, whole: Tally) -> Percent? {
-  if wedges[index].total() < fewest_pairs { return none }
+  own = wedges[index]
+  if own.total() < fewest_pairs { return none }
 
-  var pooled = Tally {}
-  for near in index - 1..=index + 1 {
-    wedge = wedges[near.floor_mod(wedge_count)]
-    pooled.small += wedge.small
-    pooled.mixed += wedge.mixed
-    pooled.large += wedge.large
-  }
-
-  score(pooled, whole)
+  behind = wedges[(index - 1).floor_mod(wedge_count)]
+  ahead = wedges[(index + 1).floor_mod(wedge_count)]
+  score(behind.plus(own).plus(ahead), whole)
 }
 
 fn wedge_of(at: Point) -> Int? {

@@ -39,3 +39,14 @@ test "each wedge is scored by the beads that are in it" {
   expect wedges[25..40].all(wedge => wedge == 0)
   expect wedges[45..].all(wedge => wedge is none)
 }
+
+// The proof takes wedge_of as given, since it can't follow atan2.
+test "each wedge is four degrees wide, from the hub to the wall" {
+  for wedge in 0..90 {
+    for degrees in [F64(wedge) * 4.0 + 0.01, F64(wedge) * 4.0 + 3.99] {
+      outward = beads.direction(degrees * tau / 360.0)
+      expect wedge_of(outward * 44.9) is none
+      expect wedge_of(outward * 45.1) == wedge and wedge_of(outward * 150.0) == wedge
+    }
+  }
+}

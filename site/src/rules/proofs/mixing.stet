@@ -81,7 +81,7 @@ proof fn twos_cancel(above: Int, below: Int) {
   claim (2 * above) / (2 * below) == above / below
 }
 
-proof fn order_is_ignored(
+proof fn score_ignores_order(
   part: [Pair],
   whole: [Pair],
   other_part: [Pair],
@@ -91,4 +91,94 @@ proof fn order_is_ignored(
   claim if is_permutation(part, other_part) and is_permutation(whole, other_whole) {
     true_score(part, whole, all) == true_score(other_part, other_whole, all)
   }
+}
+
+spec fn are_tallies_of(wedges: [Tally], pairs: [Pair], all: [Bead]) -> Bool {
+  wedges.size == 90 and every i in 0..90 { is_tally_of(wedges[i], pairs_in(i, pairs, all), all) }
+}
+
+spec fn has_one_more(before: Tally, after: Tally, small_beads: Int) -> Bool {
+  after.small == before.small + Int(small_beads == 2)
+    and after.mixed == before.mixed + Int(small_beads == 1)
+    and after.large == before.large + Int(small_beads == 0)
+}
+
+proof fn one_more_is_tallied(
+  before: [Tally],
+  after: [Tally],
+  pairs: [Pair],
+  pair: Pair,
+  all: [Bead],
+) {
+  require are_tallies_of(before, pairs, all), after.size == 90, pair.first < all.size
+  require every i in 0..90 {
+    if wedge_of(all[pair.first].at) == i {
+      has_one_more(before[i], after[i], small_beads_in(pair, all))
+    } else {
+      after[i] == before[i]
+    }
+  }
+
+  claim are_tallies_of(after, pairs + [pair], all)
+
+  prove every i in 0..90 { is_tally_of(after[i], pairs_in(i, pairs + [pair], all), all) } by {
+    if wedge_of(all[pair.first].at) == i {
+      prove pairs_in(i, pairs + [pair], all) == pairs_in(i, pairs, all) + [pair]
+    } else {
+      prove pairs_in(i, pairs + [pair], all) == pairs_in(i, pairs, all)
+    }
+  }
+}
+
+proof fn wedge_score_is_true(
+  wedges: [Tally],
+  index: Int,
+  whole: Tally,
+  pairs: [Pair],
+  all: [Bead],
+) {
+  require are_tallies_of(wedges, pairs, all), is_tally_of(whole, pairs, all), 0 <= index < 90
+
+  claim if score_wedge(wedges, index, whole) returns found {
+    found == true_wedge_score(index, pairs, all)
+  }
+
+  (behind, ahead) = ((index + 89) % 90, (index + 1) % 90)
+  prove (index - 1).floor_mod(90) == behind and (index + 1).floor_mod(90) == ahead
+  near = pairs_in(behind, pairs, all) + pairs_in(index, pairs, all) + pairs_in(ahead, pairs, all)
+  if wedges[behind].plus(wedges[index]) returns two and two.plus(wedges[ahead]) returns pooled {
+    score_is_true(pooled, whole, near, pairs, all)
+  }
+}
+
+proof fn reading_ignores_order(reading: Reading, pairs: [Pair], others: [Pair], all: [Bead]) {
+  require is_reading_of(reading, pairs, all)
+
+  claim if is_permutation(pairs, others) { is_reading_of(reading, others, all) }
+
+  if is_permutation(pairs, others) {
+    score_ignores_order(pairs, pairs, others, others, all)
+    prove every i in 0..90 {
+      true_wedge_score(i, pairs, all) == true_wedge_score(i, others, all)
+    } by {
+      wedge_ignores_order(i, pairs, others, all)
+    }
+  }
+}
+
+proof fn wedge_ignores_order(wedge: Int, pairs: [Pair], others: [Pair], all: [Bead]) {
+  require is_permutation(pairs, others), 0 <= wedge < 90
+
+  claim true_wedge_score(wedge, pairs, all) == true_wedge_score(wedge, others, all)
+
+  (behind, ahead) = ((wedge + 89) % 90, (wedge + 1) % 90)
+  prove every i in 0..90 {
+    is_permutation(pairs_in(i, pairs, all), pairs_in(i, others, all))
+  }
+
+  near = pairs_in(behind, pairs, all) + pairs_in(wedge, pairs, all) + pairs_in(ahead, pairs, all)
+  other_near =
+    pairs_in(behind, others, all) + pairs_in(wedge, others, all) + pairs_in(ahead, others, all)
+  prove is_permutation(near, other_near)
+  score_ignores_order(near, pairs, other_near, others, all)
 }
