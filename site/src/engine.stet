@@ -16,22 +16,48 @@ pub data BeadView { at: Vec2, radius: F32, speed: F32, tone: F32, dye: F32 }
 
 pub data Snapshot { angle: F64, beads: List<BeadView> }
 
+// The snapshot has every bead exactly once, with its own place, size and speed.
+pub spec fn is_snapshot_of(snapshot: Snapshot, shown: Drum) -> Bool {
+  identical(snapshot.angle, shown.angle)
+    and snapshot.beads.size == shown.beads.size
+    and every i, bead in shown.beads {
+      identical(snapshot.beads[i].at, bead.at.rotate(direction(shown.angle)).to_f32())
+        and identical(snapshot.beads[i].radius, F32(bead.size.radius))
+        and identical(snapshot.beads[i].speed, F32(bead.velocity.length()))
+    }
+}
+
 pub data Census { small: Int = 0, large: Int = 0 }
 pub data Report { mixing: Reading = Reading {}, census: Census = Census {} }
 
-pub unique type Engine { drum: Drum, rng: Rng, pegs: List<Bead> = [], dyes: List<F32> = [] }
-
-export fn Engine.new(recipe: Recipe, seed: Int) -> Engine {
-  var filled = Engine {
-    drum: Drum(filling.fill(recipe, seed), angle: starting_angle),
-    rng: random.new(seed),
-  }
-
-  filled.dye()
-  filled
+// A Drum has no colors, so a report that's true of one can't depend on them.
+pub spec fn is_report_on(report: Report, measured: Drum) -> Bool {
+  mixing.is_true_reading(report.mixing, measured.beads)
+    and report.census.small == measured.beads.count(bead => bead.size == :small)
+    and report.census.large == measured.beads.count(bead => bead.size == :large)
 }
 
-export fn Engine.dye(edit self) { @dyes = @drum.beads.map(bead => dye_for(bead, @drum.angle)) }
+pub unique type Engine {
+  pub readonly drum: Drum,
+  rng: Rng,
+  pegs: List<Bead> = [],
+  dyes: List<F32> = [],
+}
+  claim @dyes.size == @drum.beads.size
+
+export fn Engine.new(recipe: Recipe, seed: Int) -> Engine {
+  filled = Drum(filling.fill(recipe, seed), angle: starting_angle)
+  Engine { dyes: dyes_for(filled), drum: filled, rng: random.new(seed) }
+}
+
+export fn Engine.dye(edit self) {
+  // Nothing changes but the dyes, so the drum also goes on as it would have.
+  claim identical(@drum, old @drum) and identical(@pegs, old @pegs) and identical(@rng, old @rng)
+
+  @dyes = dyes_for(@drum)
+}
+
+fn dyes_for(dyed: Drum) -> List<F32> { dyed.beads.map(bead => dye_for(bead, dyed.angle)) }
 
 fn dye_for(bead: Bead, angle: F64) -> F32 {
   F32(0.5 + 0.5 * bead.at.rotate(direction(angle)).x / wall_radius)
@@ -49,6 +75,8 @@ export fn Engine.step(edit self, spin: F64) { @drum.turn(spin, @pegs) }
 export fn Engine.angle(self) -> F64 { @drum.angle }
 
 export fn Engine.report(self) -> Report {
+  claim is_report_on(result, @drum)
+
   Report {
     mixing: mixing.measure(@drum.beads),
     census: Census { small: @drum.count(:small), large: @drum.count(:large) },
@@ -56,6 +84,8 @@ export fn Engine.report(self) -> Report {
 }
 
 export fn Engine.snapshot(self) -> Snapshot {
+  claim is_snapshot_of(result, @drum)
+
   turn = direction(@drum.angle)
   views = List.filled_by(@drum.beads.size, i => {
     bead = @drum.beads[i]

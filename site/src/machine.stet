@@ -1,7 +1,7 @@
 // The drum at work. It follows the panel's settings, and has what the picture needs.
 import browser
 import math { tau }
-import ./engine { Engine, Report }
+import ./engine { Engine, Report, is_report_on, is_snapshot_of }
 import ./panel/hopper { Batch }
 import ./picture/ring { Ring }
 import ./picture/scene { Choices }
@@ -29,12 +29,20 @@ pub type Machine {
 }
 
 pub fn Machine.new(batch: Batch) -> Machine {
+  claim is_report_on(result.report, result.engine.drum)
+
   filled = Engine(batch.recipe, batch.seed)
   Machine { report: filled.report(), engine: filled, batch }
 }
 
 // Refills the drum, unless this is the batch that it has already.
 pub fn Machine.load(edit self, batch: Batch) {
+  claim if batch == old @batch {
+    identical(self, old self)
+  } else {
+    is_report_on(@report, @engine.drum)
+  }
+
   if batch == @batch { return }
   @batch = batch
   @engine = Engine(batch.recipe, batch.seed)
@@ -44,12 +52,18 @@ pub fn Machine.load(edit self, batch: Batch) {
 }
 
 pub fn Machine.fit(edit self, wanted: List<Paddle>) {
+  claim identical(@engine.drum, old @engine.drum)
+
   if wanted == @fitted { return }
   @fitted = wanted
   @engine.set_pegs(pegs_of(wanted))
 }
 
 pub fn Machine.dye(edit self, times: Int) {
+  // Dyeing leaves the drum, its score and its chart alone.
+  claim identical(@engine.drum, old @engine.drum)
+  claim identical(@report, old @report) and identical(@book, old @book)
+
   if replace(edit @times_dyed, times) != times { @engine.dye() }
 }
 
@@ -59,6 +73,20 @@ pub fn Machine.angle(self) -> F64 { @engine.angle() }
 
 // A sixtieth of a second passes for the viewer, in which the drum takes `steps` steps.
 pub fn Machine.beat(edit self, steps: Int, wanted_spin: F64) {
+  spec before = old @engine.drum.beads
+
+  // No bead is lost or duplicated, and none changes its size.
+  claim @engine.drum.beads.size == before.size
+  claim every i, bead in @engine.drum.beads { bead.size == before[i].size }
+
+  // Five times a second, the score and the counts are those of the beads as they now are.
+  claim @beats == old @beats + 1
+  claim if @beats % 12 == 0 {
+    is_report_on(@report, @engine.drum)
+  } else {
+    identical(@report, old @report)
+  }
+
   for _ in 0..steps {
     @spin += (wanted_spin - @spin).clamp(-spin_change, spin_change)
     @engine.step(@spin)
@@ -77,5 +105,8 @@ pub fn Machine.beat(edit self, steps: Int, wanted_spin: F64) {
 }
 
 pub fn Machine.draw(self, canvas: HTMLCanvasElement, choices: Choices) {
+  claim scene.draw.calls.size == 1
+  claim before scene.draw(_, snapshot, _, _) { is_snapshot_of(snapshot, @engine.drum) }
+
   scene.draw(canvas, @engine.snapshot(), @ring, choices)
 }

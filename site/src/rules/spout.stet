@@ -17,6 +17,12 @@ table tries_for(size: BeadSize) -> Int {
 
 // Adds a pinch of beads around `at`, wherever there's room for them.
 pub fn pour(edit into: Drum, size: BeadSize, at: Point, pegs: [Bead], edit rng: Rng) {
+  spec before = old into.beads
+
+  // The beads that were there are left alone, and the new ones have the chosen size.
+  claim into.beads.size >= before.size and identical(into.beads[..before.size], before)
+  claim every i in before.size..into.beads.size { into.beads[i].size == size }
+
   if into.beads.sum(bead => bead.size.area()) >= most_area { return }
 
   velocity = direction(-into.angle).perpendicular() * pouring_speed
