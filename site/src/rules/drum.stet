@@ -39,6 +39,11 @@ pub fn Drum.turn(edit self, spin: F64, pegs: [Bead] = []) {
       or identical(@beads[i].at, before[i].at)
   }
 
+  // Whatever is called the layer, a bead only moves if it's near open air.
+  claim every i in 0..before.size {
+    layer.may_slide(before[i].at, before, pegs) or identical(@beads[i].at, before[i].at)
+  }
+
   zones = layer.find(@beads, pegs, spin)
   sliding = @beads.filter(bead => zones.zone_at(bead.at) == :sliding)
   footing = @beads.filter(bead => zones.zone_at(bead.at) == :footing)

@@ -1,7 +1,9 @@
 // Finds the sliding layer. It's wherever beads are near open air, and a little deeper where they're
 // moving too fast to lock. All the others are the solid mass, which turns with the drum.
-import ./beads { Bead, Point, wall_radius }
+import ./beads { Bead, BeadSize, Point, is_inside, wall_radius }
 import ./grid { Grid }
+
+part proofs/layer
 
 // How far the layer reaches from open air. It's a twelfth of the drum's width.
 const depth = 25.0
@@ -22,7 +24,14 @@ fn air_density(spin: F64) -> F64 {
   if spin.abs() > 0.5 { 0.35 } else { 0.3 }
 }
 
+// A bead's area, in hundredths of a small one's. Whole numbers add up exactly.
+table cover_of(size: BeadSize) -> Size {
+  :small => 100
+  :large => 484
+}
+
 const cell_size = 3.3
+const nine_cells_cover = 100.0 * 9.0 * cell_size * cell_size / BeadSize.small.area()
 const longest_reach = max(depth + footing_depth, locking_depth)
 const cells = Grid(cell_size, (longest_reach / cell_size).ceil().to_int_clamped())
 const around = cells.offsets_within(1.5)
@@ -41,14 +50,73 @@ pub type Zone = sliding | footing | deep
 
 pub type Layer { is_sliding: List<Bool>, is_in_reach: List<Bool> }
 
+// Open air, as someone who knew nothing of the cells would tell it. It's a spot that's clear of the
+// wall, where the beads and pegs in a square 9.8 wide have less area than 11 small beads. That's
+// 36% of the square, and a bed covers about 90%.
+spec fn is_open_air(spot: Point, all: [Bead], pegs: [Bead]) -> Bool {
+  spot.length_squared() < 147.0 * 147.0 and area_around(spot, all) + area_around(spot, pegs) < 1100
+}
+
+spec fn area_around(spot: Point, all: [Bead]) -> Int {
+  all.sum(bead => if not is_beside(bead.at, spot, 4.9) {
+    0
+  } else if bead.size == :small {
+    100
+  } else {
+    484
+  })
+}
+
+spec fn is_beside(a: Point, b: Point, distance: F64) -> Bool {
+  (a.x - b.x).abs() <= distance and (a.y - b.y).abs() <= distance
+}
+
+spec fn is_near_air(at: Point, distance: F64, all: [Bead], pegs: [Bead]) -> Bool {
+  any spot: Point {
+    is_open_air(spot, all, pegs) and (at - spot).length_squared() <= distance * distance
+  }
+}
+
+// The most that the layer may take in. The drum is 300 wide.
+pub spec fn may_slide(at: Point, all: [Bead], pegs: [Bead]) -> Bool {
+  is_stirred = any bead in all {
+    is_beside(bead.at, at, 3.4) and bead.velocity.length_squared() > 40.0 * 40.0
+  }
+
+  is_near_air(at, 28.0, all, pegs) or (is_stirred and is_near_air(at, 43.0, all, pegs))
+}
+
 pub fn find(all: [Bead], pegs: [Bead] = [], spin: F64 = 0.0) -> Layer {
+  claim if every bead in all { is_inside(bead.at) } {
+    every bead in all {
+      if result.zone_at(bead.at) == :sliding { may_slide(bead.at, all, pegs) }
+    }
+  }
+
   is_air = open_air(all, pegs, spin)
   var is_sliding = widened(is_air, within_layer)
   for bead in all {
+    invariant is_sliding.size == is_air.size
+    invariant every cell, is_in in is_sliding {
+      if is_in { has_cause(cell, is_air, all) }
+    }
+
     is_fast = bead.velocity.length_squared() > locking_speed * locking_speed
     if not is_fast { continue }
     cell = cells.cell_of(bead.at)
     is_sliding[cell] = is_sliding[cell] or within_locking_depth.any(offset => is_air[cell + offset])
+  }
+
+  prove if every bead in all { is_inside(bead.at) } {
+    every bead in all {
+      if is_sliding[cells.cell_of(bead.at)] { may_slide(bead.at, all, pegs) }
+    }
+  } by {
+    prove every bead in all {
+      if is_sliding[cells.cell_of(bead.at)] { may_slide(bead.at, all, pegs) }
+    } by {
+      cause_is_enough(bead.at, is_air, all, pegs)
+    }
   }
 
   Layer { is_in_reach: widened(is_sliding, within_footing), is_sliding }
@@ -60,23 +128,61 @@ pub fn Layer.zone_at(self, at: Point) -> Zone {
 }
 
 fn open_air(all: [Bead], pegs: [Bead], spin: F64) -> List<Bool> {
-  var covered = List.filled(cells.cell_count(), 0.0)
-  for bead in all { covered[cells.cell_of(bead.at)] += bead.size.area() }
-  for peg in pegs { covered[cells.cell_of(peg.at)] += peg.size.area() }
+  claim is_only_air(result, all, pegs)
 
-  most = air_density(spin) * 9.0 * cell_size * cell_size
-  List.filled_by(
-    covered.size,
-    cell => is_interior[cell] and around.sum(offset => covered[cell + offset]) < most,
-  )
+  var covered = List.filled(cells.cell_count(), 0)
+  add_cover(edit covered, all)
+  add_cover(edit covered, pegs)
+
+  most = (air_density(spin) * nine_cells_cover).ceil().to_int_clamped()
+  prove most <= 1100
+  is_air =
+    List.filled_by(covered.size, cell => is_interior[cell] and cover_around(cell, covered) < most)
+
+  prove every cell, is_in in is_air {
+    if is_in {
+      is_interior[cell] and is_open_air(cells.center_of(cell), all, pegs)
+    }
+  } by {
+    sparse_cell_is_air(cell, covered, all, pegs)
+  }
+
+  is_air
+}
+
+inline fn cover_around(cell: Int, covered: [Int]) -> Int {
+  claim result == block_total(covered, cell)
+
+  around.sum(offset => covered[cell + offset])
+}
+
+fn add_cover(edit covered: [Int], all: [Bead]) {
+  claim every cell, cover in covered { cover == (old covered)[cell] + cover_in(cell, all) }
+
+  for k, bead in all {
+    invariant every cell, cover in covered {
+      cover == (old covered)[cell] + cover_in(cell, all[..k])
+    }
+
+    covered[cells.cell_of(bead.at)] += cover_of(bead.size)
+  }
 }
 
 // Grows a region by going round its edge with a brush.
 fn widened(region: [Bool], brush: [Int]) -> List<Bool> {
+  claim is_within(result, region, brush)
+
   var wider: List<Bool> = region
   for cell, is_in in region {
+    invariant is_within(wider, region, brush)
+
     if is_in and around.any(offset => not region[cell + offset]) {
-      for offset in brush { wider[cell + offset] = true }
+      for offset in brush {
+        invariant is_within(wider, region, brush)
+
+        wider[cell + offset] = true
+        prove is_reached(cell + offset, region, brush)
+      }
     }
   }
 

@@ -1,5 +1,16 @@
-import ./beads { point }
+import math { tau }
+import ./beads { direction, point }
 import ./filling { Recipe }
+
+// A honeycomb of large beads that fills the whole drum.
+fn packed() -> List<Bead> {
+  List
+    .filled_by(80 * 80, k => {
+      (column, row) = (F64(k % 80) + F64(k / 80 % 2) / 2.0, F64(k / 80))
+      Bead { size: :large, at: point(column * 4.4, row * 3.81) - wall_radius }
+    })
+    .filter(bead => is_inside(bead.at))
+}
 
 // Its surface is level, at about y = 0.
 fn half_full() -> List<Bead> { filling.fill(Recipe { fill: 50, small: 45 }, 1) }
@@ -46,3 +57,30 @@ test "a fast bead at the bottom of the drum is locked" {
 }
 
 expect find([]).zone_at(point(0.0, 149.0)) == :sliding
+
+test "a drum with no air has no layer, even along its wall" {
+  layer = find(packed(), spin: each(0.0, 2.0))
+  expect packed().all(bead => layer.zone_at(bead.at) == :deep)
+}
+
+// The claim on `find` would let the layer be empty, so this holds it from the other side.
+test "every bead near a hollow slides, and has footing, wherever the hollow is" (spot: (i8, i8)) {
+  set_time_limit(2m)
+  hollow = point(F64(spot.0), F64(spot.1)) * 0.78
+  bed = packed().filter(bead => (bead.at - hollow).length() > 10.0)
+  layer = find(bed)
+  near = bed.filter(bead => (bead.at - hollow).length() < 20.0)
+  expect near.all(bead => layer.zone_at(bead.at) == :sliding)
+
+  // Two large beads touch at 4.4, and a sliding bead can't feel one that's deep.
+  for bead in bed.filter(bead => layer.zone_at(bead.at) == :sliding) {
+    for k in 0..8 {
+      expect layer.zone_at(bead.at + direction(F64(k) * tau / 8.0) * 4.4) != :deep
+    }
+  }
+}
+
+test "a bead's cover is its area" {
+  size = each(BeadSize.all)
+  expect F64(cover_of(size)).is_near(100.0 * size.area() / BeadSize.small.area(), 1e-9)
+}
