@@ -1,10 +1,12 @@
 // The page's way in to the rules. It runs as Wasm, which is three times as fast as JavaScript here.
 import random { Rng }
 import shading { Vec2 }
+import ./rules/barrier { Barrier, no_paddles }
 import ./rules/beads { Bead, BeadSize, Point, direction, wall_radius }
 import ./rules/drum { Drum }
 import ./rules/filling { Recipe }
 import ./rules/mixing { Reading }
+import ./rules/paddles { Paddle }
 import ./rules/spout
 
 // A new bed is tilted this far, so that it starts to slide at once.
@@ -40,7 +42,7 @@ pub spec fn is_report_on(report: Report, measured: Drum) -> Bool {
 pub unique type Engine {
   pub readonly drum: Drum,
   rng: Rng,
-  pegs: List<Bead> = [],
+  pub readonly barrier: Barrier = no_paddles,
   dyes: List<F32> = [],
 }
   claim @dyes.size == @drum.beads.size
@@ -52,7 +54,9 @@ export fn Engine.new(recipe: Recipe, seed: Int) -> Engine {
 
 export fn Engine.dye(edit self) {
   // Nothing changes but the dyes, so the drum also goes on as it would have.
-  claim identical(@drum, old @drum) and identical(@pegs, old @pegs) and identical(@rng, old @rng)
+  claim identical(@drum, old @drum)
+    and identical(@barrier, old @barrier)
+    and identical(@rng, old @rng)
 
   @dyes = dyes_for(@drum)
 }
@@ -64,13 +68,13 @@ fn dye_for(bead: Bead, angle: F64) -> F32 {
 }
 
 export fn Engine.pour(edit self, size: BeadSize, at: Point) {
-  spout.pour(edit @drum, size, at, @pegs, edit @rng)
+  spout.pour(edit @drum, size, at, @barrier.pegs, edit @rng)
   for bead in @drum.beads[@dyes.size..] { @dyes.push(dye_for(bead, @drum.angle)) }
 }
 
-export fn Engine.set_pegs(edit self, take pegs: List<Bead>) { @pegs = pegs }
+export fn Engine.fit(edit self, wanted: [Paddle]) { @barrier = Barrier(wanted) }
 
-export fn Engine.step(edit self, spin: F64) { @drum.turn(spin, @pegs) }
+export fn Engine.step(edit self, spin: F64) { @drum.turn(spin, @barrier) }
 
 export fn Engine.angle(self) -> F64 { @drum.angle }
 

@@ -8,7 +8,7 @@ import ./picture/scene { Choices }
 import ./rules/beads { BeadSize, Point }
 import ./rules/flow { step_seconds }
 import ./rules/logbook { Logbook }
-import ./rules/paddles { Paddle, pegs_of }
+import ./rules/paddles { Paddle }
 
 const beats_per_report = 12
 
@@ -27,6 +27,8 @@ pub type Machine {
   pub readonly report: Report,
   pub readonly book: Logbook = Logbook(),
 }
+  // The beads meet the paddles that were last fitted, even after a refill.
+  claim identical(@engine.barrier.fitted, @fitted)
 
 pub fn Machine.new(batch: Batch) -> Machine {
   claim is_report_on(result.report, result.engine.drum)
@@ -46,7 +48,7 @@ pub fn Machine.load(edit self, batch: Batch) {
   if batch == @batch { return }
   @batch = batch
   @engine = Engine(batch.recipe, batch.seed)
-  @engine.set_pegs(pegs_of(@fitted))
+  @engine.fit(@fitted)
   @report = @engine.report()
   (@book, @turns_since_report) = (Logbook(), 0.0)
 }
@@ -56,7 +58,7 @@ pub fn Machine.fit(edit self, wanted: List<Paddle>) {
 
   if wanted == @fitted { return }
   @fitted = wanted
-  @engine.set_pegs(pegs_of(wanted))
+  @engine.fit(wanted)
 }
 
 pub fn Machine.dye(edit self, times: Int) {

@@ -1,5 +1,6 @@
 // The drum and its beads. Other modules can only change a Drum through these methods, so the claims
 // here hold whatever they do, and whatever flow.stet works out.
+import ./barrier { Barrier, goes_through, no_paddles }
 import ./beads { Bead, BeadSize, is_inside }
 import ./flow { step_seconds }
 import ./layer
@@ -24,8 +25,8 @@ pub fn Drum.add(edit self, bead: Bead) {
   if is_inside(bead.at) { @beads.push(bead) }
 }
 
-// Turns the drum for one step, at `spin` radians a second. `pegs` are those of its paddles.
-pub fn Drum.turn(edit self, spin: F64, pegs: [Bead] = []) {
+// Turns the drum for one step, at `spin` radians a second.
+pub fn Drum.turn(edit self, spin: F64, paddles: Barrier = no_paddles) {
   spec before = old @beads
 
   // No bead is lost or duplicated, and none changes its size.
@@ -35,26 +36,36 @@ pub fn Drum.turn(edit self, spin: F64, pegs: [Bead] = []) {
 
   // A bead outside the sliding layer keeps exactly its place in the drum.
   claim every i in 0..before.size {
-    layer.find(before, pegs, spin).zone_at(before[i].at) == :sliding
+    layer.find(before, paddles.pegs, spin).zone_at(before[i].at) == :sliding
       or identical(@beads[i].at, before[i].at)
   }
 
   // Whatever is called the layer, a bead only moves if it's near open air.
   claim every i in 0..before.size {
-    layer.may_slide(before[i].at, before, pegs) or identical(@beads[i].at, before[i].at)
+    layer.may_slide(before[i].at, before, paddles.pegs) or identical(@beads[i].at, before[i].at)
   }
 
-  zones = layer.find(@beads, pegs, spin)
+  // No bead gets from one side of a paddle to the other by going through it.
+  claim every i in 0..before.size {
+    not goes_through(before[i].at, @beads[i].at, paddles.fitted)
+      or identical(@beads[i].at, before[i].at)
+  }
+
+  zones = layer.find(@beads, paddles.pegs, spin)
   sliding = @beads.filter(bead => zones.zone_at(bead.at) == :sliding)
   footing = @beads.filter(bead => zones.zone_at(bead.at) == :footing)
-    + pegs.filter(peg => zones.zone_at(peg.at) != :deep)
+    + paddles.pegs.filter(peg => zones.zone_at(peg.at) != :deep)
   proposed = flow.advance(sliding, footing, @angle, spin)
 
   var next = 0
   for edit bead in @beads {
     bead.velocity = beads.Point.zero()
     if zones.zone_at(bead.at) != :sliding { continue }
-    if is_inside(proposed[next].at) { bead = Bead { ..proposed[next], size: bead.size } }
+    to = proposed[next].at
+    if is_inside(to) and not paddles.blocks(bead.at, to) {
+      bead = Bead { ..proposed[next], size: bead.size }
+    }
+
     next += 1
   }
 

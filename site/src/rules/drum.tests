@@ -3,10 +3,10 @@ import ./bed
 import ./filling { Recipe }
 import ./mixing
 import ./neighbors { Disc }
-import ./paddles { Paddle, pegs_of }
+import ./paddles { Paddle }
 
-fn Drum.run(edit self, steps: Int, spin: F64, pegs: [Bead] = []) {
-  for _ in 0..steps { @turn(spin, pegs) }
+fn Drum.run(edit self, steps: Int, spin: F64, fitted: Barrier = no_paddles) {
+  for _ in 0..steps { @turn(spin, fitted) }
 }
 
 test "a dropped bead falls straight down, however the drum turns" {
@@ -87,7 +87,7 @@ test "a paddle holds up the beads that fall on it" {
     at: point(F64(k % 20) * 5.1 - 50.0, F64(k / 20) * 5.0 - 135.0),
   }))
 
-  drum.run(90, 0.0, pegs_of(shelf))
+  drum.run(90, 0.0, Barrier(shelf))
   expect drum.beads.count(bead => bead.at.y > 0.0) == 0
 }
 
@@ -95,7 +95,7 @@ test "a buried paddle leaves the solid mass solid" {
   start = filling.fill(Recipe { fill: 50, small: 45 }, 1)
     .filter(bead => bead.at.y < 70.0 or bead.at.x.abs() > 2.0 + bead.size.radius)
   var drum = Drum(start)
-  drum.run(5, 0.2, pegs_of([Paddle(point(0.0, 70.0))]))
+  drum.run(5, 0.2, Barrier([Paddle(point(0.0, 70.0))]))
   for i, bead in start {
     if bead.at.y > 45.0 { expect drum.beads[i] == bead }
   }
@@ -105,7 +105,7 @@ test "a buried paddle leaves the solid mass solid" {
 test "scoops keep the beads blended" {
   set_time_limit(5m)
   var drum = Drum(filling.fill(Recipe { fill: 40, small: 35 }, 1))
-  drum.run(1500, 0.35, pegs_of(paddles.scoops()))
+  drum.run(1500, 0.35, Barrier(paddles.scoops()))
   expect (mixing.measure(drum.beads).overall else 0) >= 75
 }
 
@@ -158,6 +158,6 @@ test "Sun's middle stays as it was poured, while the rest sorts" {
 test "Mill makes a blend of two layers" {
   set_time_limit(10m)
   var drum = Drum(filling.fill(Recipe { fill: 35, small: 45, is_layered: true }, 1), angle: 0.25)
-  drum.run(2700, 0.419, pegs_of(paddles.scoops()))
+  drum.run(2700, 0.419, Barrier(paddles.scoops()))
   expect (mixing.measure(drum.beads).overall else 0) >= 75
 }

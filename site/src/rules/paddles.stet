@@ -10,7 +10,7 @@ const peg_spacing = 2.0
 const most_pegs = 180
 pub const most_paddles = 24
 
-pub type Paddle { pub readonly pegs: List<Point> } where 1 <= pegs.size <= most_pegs
+pub data Paddle { pegs: List<Point> } where 1 <= pegs.size <= most_pegs
 
 // A straight paddle, from the nearest part of the wall to `tip`.
 pub fn Paddle.new(tip: Point) -> Paddle {

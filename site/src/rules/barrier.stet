@@ -1,0 +1,120 @@
+// The paddles, as the beads meet them. Their pegs push beads away, but now and then one is flung or
+// squeezed too hard for that. So the drum also asks here whether a move would go through a paddle.
+import ./beads { Bead, Point, point }
+import ./grid { Grid }
+import ./paddles { Paddle, pegs_of }
+
+part proofs/barrier
+
+const cells = Grid(10.0, 0)
+
+data Line { from: Point, to: Point }
+
+// A place that's exactly on the line counts as being on one side, so nothing slips through a joint.
+fn Line.has_on_right(self, at: Point) -> Bool {
+  (@to - @from).perpendicular().dot(at - @from) > 0.0
+}
+
+fn ranges_meet(a: F64, b: F64, c: F64, d: F64) -> Bool {
+  (a <= c or a <= d or b <= c or b <= d) and (c <= a or c <= b or d <= a or d <= b)
+}
+
+fn Line.crosses(self, other: Line) -> Bool {
+  ranges_meet(@from.x, @to.x, other.from.x, other.to.x)
+    and ranges_meet(@from.y, @to.y, other.from.y, other.to.y)
+    and @has_on_right(other.from) != @has_on_right(other.to)
+    and other.has_on_right(@from) != other.has_on_right(@to)
+}
+
+// The straight way between two places crosses the line from some peg's center to the next one's.
+pub spec fn goes_through(from: Point, to: Point, all: [Paddle]) -> Bool {
+  any paddle in all {
+    any i in 1..paddle.pegs.size {
+      Line { from, to }.crosses(Line { from: paddle.pegs[i - 1], to: paddle.pegs[i] })
+    }
+  }
+}
+
+// Each cell has the `links` between pegs that come into it.
+pub type Barrier {
+  pub readonly fitted: List<Paddle>,
+  pub readonly pegs: List<Bead>,
+  links: List<List<Line>>,
+}
+  claim @links.size == cells.cell_count()
+  claim every paddle in @fitted { is_filed_up_to(paddle, paddle.pegs.size, @links) }
+
+pub const no_paddles = Barrier([])
+
+pub fn Barrier.new(fitted: [Paddle]) -> Barrier {
+  claim identical(result.fitted, fitted)
+
+  var links = List.filled(cells.cell_count(), List<Line>())
+  for k, paddle in fitted {
+    invariant links.size == cells.cell_count()
+    invariant every done in fitted[..k] { is_filed_up_to(done, done.pegs.size, links) }
+
+    for i in 1..paddle.pegs.size {
+      invariant links.size == cells.cell_count()
+      invariant every done in fitted[..k] { is_filed_up_to(done, done.pegs.size, links) }
+      invariant is_filed_up_to(paddle, i, links)
+
+      file(Line { from: paddle.pegs[i - 1], to: paddle.pegs[i] }, edit links)
+    }
+  }
+
+  Barrier { fitted, pegs: pegs_of(fitted), links }
+}
+
+fn file(link: Line, edit links: [List<Line>]) {
+  claim is_filed(link, links)
+  claim every other: Line {
+    if is_filed(other, old links) { is_filed(other, links) }
+  }
+
+  block = link.block()
+  for row in block.top..block.bottom {
+    invariant keeps_all(old links, links)
+      and is_filed_in(link, Block { ..block, bottom: row }, links)
+
+    for column in block.left..block.right {
+      invariant keeps_all(old links, links)
+        and is_filed_in(link, Block { ..block, bottom: row }, links)
+      invariant every done in block.left..column { is_in_cell(link, row, done, links) }
+
+      spec before = links
+      links[row * cells.side + column].push(link)
+      prove keeps_all(before, links)
+      prove is_in_cell(link, row, column, links)
+    }
+  }
+}
+
+pub fn Barrier.blocks(self, from: Point, to: Point) -> Bool {
+  claim if goes_through(from, to, @fitted) { result }
+
+  if @fitted.is_empty() { return false }
+  move = Line { from, to }
+  block = move.block()
+  for row in block.top..block.bottom {
+    invariant is_clear_in(move, Block { ..block, bottom: row }, @links)
+
+    for column in block.left..block.right {
+      invariant every done in block.left..column { is_clear_in_cell(move, row, done, @links) }
+
+      if @links[row * cells.side + column].any(link => move.crosses(link)) { return true }
+    }
+  }
+
+  proof clear_block_is_enough(move, @links)
+  false
+}
+
+// The cells that the box around a line comes into. They stop short of `right` and `bottom`.
+data Block { left: Int, right: Int, top: Int, bottom: Int }
+
+fn Line.block(self) -> Block {
+  (a, b) = (cells.line_of(@from.x), cells.line_of(@to.x))
+  (c, d) = (cells.line_of(@from.y), cells.line_of(@to.y))
+  Block { left: min(a, b), right: max(a, b) + 1, top: min(c, d), bottom: max(c, d) + 1 }
+}
