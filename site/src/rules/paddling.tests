@@ -1,7 +1,9 @@
 // Beads against paddles, in a drum that turns.
 import math { tau }
+import random
 import ./barrier { Barrier }
 import ./beads { Bead, BeadSize, direction, point }
+import ./bed
 import ./drum { Drum }
 import ./filling { Recipe }
 import ./paddles { Paddle }
@@ -32,4 +34,76 @@ test "a bead that's flung at a paddle at top speed ends up clear of it, on the s
     for _ in 0..10 { flung.turn(spin, shelf) }
     expect flung.beads[0].at.y < -(2.0 + size.radius) and flung.beads[0].at != at
   }
+}
+
+// Turns the drum at each speed for ten seconds, changing speed as the page's motor does, and gives
+// the most crushed pairs for each 100 beads. The first second is left out, since that's when new
+// paddles shove aside the loose beads that they were laid over.
+fn worst_crushing(edit tumbled: Drum, fitted: [Paddle], rpms: [F64]) -> F64 {
+  met = Barrier(fitted)
+  var spin = 0.0, worst = 0
+  for step in 0..rpms.size * 600 {
+    spin += (rpms[step / 600] * tau / 60.0 - spin).clamp(-0.03, 0.03)
+    tumbled.turn(spin, met)
+    if step >= 60 and step % 10 == 0 { worst = max(worst, bed.count_crushed(tumbled.beads)) }
+  }
+
+  100.0 * F64(worst) / F64(tumbled.beads.size)
+}
+
+fn filled(recipe: Recipe) -> Drum { Drum(filling.fill(recipe, 1), angle: 0.25) }
+
+test "beads keep their room among Fins or Scoops, turning or stopped" {
+  set_time_limit(20m)
+  fitted = if each(false, true) { paddles.scoops() } else { paddles.fins() }
+  (fill, small, rpm) = each(
+    (10, 10, -20.0),
+    (35, 45, 4.0),
+    (55, 45, 1.7),
+    (55, 45, -20.0),
+    (85, 10, 8.0),
+    (85, 90, 20.0),
+  )
+
+  var tumbled = filled(Recipe { fill, small })
+  expect worst_crushing(edit tumbled, fitted, [rpm, rpm, 0.0]) <= 1.0
+}
+
+// These are the settings that are known to miss one pair in 100. They reach about 1.2.
+test "Scoops that are driven backward through a full drum crush only a few more" {
+  set_time_limit(10m)
+  var tumbled = filled(each(Recipe { fill: 80, small: 10 }, Recipe { fill: 85, small: 90 }))
+  expect worst_crushing(edit tumbled, paddles.scoops(), [-20.0, -20.0, 0.0]) <= 1.5
+}
+
+// A stroke with two bends, and up to seven copies. They often cross, and seal off pockets.
+fn scribbled(seed: Int) -> List<Paddle> {
+  var rng = random.new(seed)
+  var stroke = Paddle(direction(rng.float() * tau) * (rng.float() * 140.0))
+  for _ in 0..2 {
+    stroke.extend_to(direction(rng.float() * tau) * (rng.float() * 140.0))
+  }
+
+  stroke.repeated(1 + rng.below(8))
+}
+
+fn is_within(distance: F64, bead: Bead, fitted: [Paddle]) -> Bool {
+  fitted.any(paddle => paddle.pegs.any(peg => (peg - bead.at).length() < distance))
+}
+
+test "beads that start clear of drawn paddles keep their room, and stay out of them" {
+  set_time_limit(20m)
+  fitted = scribbled(each(1..=6))
+  laid = filling.fill(Recipe { fill: 55, small: 45 }, 1)
+  var tumbled = Drum(laid.filter(bead => not is_within(2.2 + bead.size.radius, bead, fitted)))
+  expect worst_crushing(edit tumbled, fitted, [3.0, -20.0, 0.0]) <= 1.0
+  expect tumbled.beads.count(bead => is_within(2.2, bead, fitted)) == 0
+}
+
+// A pocket that's sealed full has less room than its beads need, since the paddles take some.
+test "paddles that are drawn through the bed crush at most five pairs in 100" {
+  set_time_limit(20m)
+  fitted = each(cross(), scribbled(2), scribbled(5), Paddle(point(20.0, 0.0)).repeated(24))
+  var tumbled = filled(Recipe { fill: 55, small: 45 })
+  expect worst_crushing(edit tumbled, fitted, [3.0, -20.0, 0.0]) <= 5.0
 }
