@@ -1,6 +1,8 @@
 import math { tau }
 import test_tabs { TestColor, css, open_tab, wait }
 import ./rules/beads { direction, point }
+import ./rules/filling { Recipe }
+import ./rules/mixing
 import ./viewer {
   bars_near, census, color_at, colors_near, is_blue, is_dark, is_gold, is_green, is_red, is_silver,
   is_turning, on_gauge, open_drum, pixel_of, point_at, run_for, shown_score,
@@ -19,6 +21,26 @@ test "the first picture has both sizes of bead below, air above, and a rim aroun
   // The drum turns clockwise, so the bed is higher on the left.
   expect colors_near(tab, point(-110.0, -20.0)).any(is_blue)
   expect colors_near(tab, point(110.0, -20.0)).all(is_dark)
+}
+
+// The proofs stop at the list that the scene is given, and at the report that the machine keeps.
+test "each bead is drawn in its own place, and the figures shown are for those beads" {
+  set_time_limit(20m)
+  tab = open_drum()
+  tab.click("Pause")
+  tab.type("Fill", "10")
+  tab.type("Small beads' share", "10")
+  tab.click("Refill in layers")
+  run_for(tab, 20ms)
+
+  // This is the page's fourth batch, and it's tilted as it was poured.
+  laid = filling.fill(Recipe { fill: 10, small: 10, is_layered: true }, 4)
+  for bead in laid {
+    color = color_at(tab, bead.at.rotate(direction(0.25)))
+    expect (color.r > color.b) == (bead.size == :small) and not is_dark(color)
+  }
+
+  expect census(tab) == "202 small, 376 large" and mixing.measure(laid).overall == shown_score(tab)
 }
 
 test "the picture comes back after the GPU is lost" {
