@@ -16,6 +16,12 @@ test "the fullest recipes fit inside the wall" {
   expect laid.all(bead => bead.at.length() + bead.size.radius < wall_radius + 0.001)
 }
 
+// A new drum leaves out any bead that's beyond its wall, and says nothing.
+test "any recipe fits inside the wall, however it's shuffled" (recipe: Recipe, seed: u16) {
+  set_time_limit(2m)
+  expect fill(recipe, seed).all(bead => bead.at.length() + bead.size.radius < wall_radius + 0.001)
+}
+
 test "no bead is laid inside another" {
   laid = fill(Recipe { fill: 10, small: 30 }, 2)
   for i, a in laid {

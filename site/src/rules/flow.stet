@@ -26,6 +26,9 @@ table mobility_of(size: BeadSize) -> F64 {
 // Where the `loose` beads are a step later, in the same order. The drum starts at `angle`, and
 // turns by `spin` radians a second.
 pub fn advance(loose: [Bead], held: [Bead], angle: F64, spin: F64) -> List<Bead> {
+  claim result.size == loose.size
+  claim every i, bead in loose { result[i].size == bead.size }
+
   ticks = ticks_for(loose)
   tick_seconds = step_seconds / F64(ticks)
   var bodies = loose.map(bead => Body {
