@@ -51,13 +51,8 @@ pub fn Barrier.new(fitted: [Paddle]) -> Barrier {
 
   var links = List.filled(cells.cell_count(), List<Line>())
   for k, paddle in fitted {
-    invariant links.size == cells.cell_count()
-    invariant every done in fitted[..k] { is_filed_up_to(done, done.pegs.size, links) }
-
     for i in 1..paddle.pegs.size {
-      invariant links.size == cells.cell_count()
       invariant every done in fitted[..k] { is_filed_up_to(done, done.pegs.size, links) }
-      invariant is_filed_up_to(paddle, i, links)
 
       file(Line { from: paddle.pegs[i - 1], to: paddle.pegs[i] }, edit links)
     }
@@ -74,19 +69,7 @@ fn file(link: Line, edit links: [List<Line>]) {
 
   block = link.block()
   for row in block.top..block.bottom {
-    invariant keeps_all(old links, links)
-      and is_filed_in(link, Block { ..block, bottom: row }, links)
-
-    for column in block.left..block.right {
-      invariant keeps_all(old links, links)
-        and is_filed_in(link, Block { ..block, bottom: row }, links)
-      invariant every done in block.left..column { is_in_cell(link, row, done, links) }
-
-      spec before = links
-      links[row * cells.side + column].push(link)
-      prove keeps_all(before, links)
-      prove is_in_cell(link, row, column, links)
-    }
+    for column in block.left..block.right { links[row * cells.side + column].push(link) }
   }
 }
 
@@ -100,8 +83,6 @@ pub fn Barrier.blocks(self, from: Point, to: Point) -> Bool {
     invariant is_clear_in(move, Block { ..block, bottom: row }, @links)
 
     for column in block.left..block.right {
-      invariant every done in block.left..column { is_clear_in_cell(move, row, done, @links) }
-
       if @links[row * cells.side + column].any(link => move.crosses(link)) { return true }
     }
   }

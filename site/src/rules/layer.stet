@@ -96,10 +96,8 @@ pub fn find(all: [Bead], pegs: [Bead] = [], spin: F64 = 0.0) -> Layer {
   is_air = open_air(all, pegs, spin)
   var is_sliding = widened(is_air, within_layer)
   for bead in all {
-    invariant is_sliding.size == is_air.size
-    invariant every cell, is_in in is_sliding {
-      if is_in { has_cause(cell, is_air, all) }
-    }
+    // A cell slides because air is near, or because it has a fast bead and air isn't far.
+    invariant every cell, is_in in is_sliding { not is_in or has_cause(cell, is_air, all) }
 
     is_fast = bead.velocity.length_squared() > locking_speed * locking_speed
     if not is_fast { continue }
@@ -159,13 +157,7 @@ inline fn cover_around(cell: Int, covered: [Int]) -> Int {
 fn add_cover(edit covered: [Int], all: [Bead]) {
   claim every cell, cover in covered { cover == (old covered)[cell] + cover_in(cell, all) }
 
-  for k, bead in all {
-    invariant every cell, cover in covered {
-      cover == (old covered)[cell] + cover_in(cell, all[..k])
-    }
-
-    covered[cells.cell_of(bead.at)] += cover_of(bead.size)
-  }
+  for bead in all { covered[cells.cell_of(bead.at)] += cover_of(bead.size) }
 }
 
 // Grows a region by going round its edge with a brush.
@@ -174,15 +166,8 @@ fn widened(region: [Bool], brush: [Int]) -> List<Bool> {
 
   var wider: List<Bool> = region
   for cell, is_in in region {
-    invariant is_within(wider, region, brush)
-
     if is_in and around.any(offset => not region[cell + offset]) {
-      for offset in brush {
-        invariant is_within(wider, region, brush)
-
-        wider[cell + offset] = true
-        prove is_reached(cell + offset, region, brush)
-      }
+      for offset in brush { wider[cell + offset] = true }
     }
   }
 

@@ -117,6 +117,7 @@ fn read_pairs(pairs: [Pair], all: [Bead]) -> Reading {
   wedge_of_bead = all.map(bead => wedge_of(bead.at))
   var whole = Tally {}, wedges = List.filled(wedge_count, Tally {})
   for k, pair in pairs {
+    // The tallies are those of the pairs so far.
     invariant is_tally_of(whole, pairs[..k], all) and are_tallies_of(wedges, pairs[..k], all)
 
     (a, b) = (all[pair.first].size, all[pair.second].size)

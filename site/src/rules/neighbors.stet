@@ -55,17 +55,14 @@ pub fn pairs(discs: [Disc]) -> List<Pair> {
     invariant has_found(found, discs, homes, second, [], none)
 
     cell = cells.cell_of(disc.at)
-    prove cell == homes[second]
     for k, offset in around {
       invariant has_found(found, discs, homes, second, around[..k], none)
 
-      prove not around[..k].has(offset)
       var first = latest[cell + offset]
       while first != nobody {
         invariant first == nobody or (0 <= first < second and homes[first] == cell + offset)
         invariant has_found(found, discs, homes, second, around[..k], (offset, first))
 
-        prove are_neighbors(discs[first], disc) == is_findable(Pair { first, second }, discs, homes)
         if are_neighbors(discs[first], disc) { found.push(Pair { first, second }) }
         first = earlier[first]
       }
@@ -75,7 +72,6 @@ pub fn pairs(discs: [Disc]) -> List<Pair> {
     latest[cell] = second
   }
 
-  prove every pair in found { found.count_of(pair) > 0 }
   proof all_neighbors_are_findable(discs, homes)
   found
 }

@@ -20,12 +20,6 @@ spec fn is_filed_up_to(paddle: Paddle, end: Int, links: [List<Line>]) -> Bool {
   }
 }
 
-spec fn keeps_all(before: [List<Line>], after: [List<Line>]) -> Bool {
-  before.size == after.size and every cell, kept in before {
-    kept.size <= after[cell].size and every i, link in kept { identical(after[cell][i], link) }
-  }
-}
-
 spec fn is_clear_in_cell(move: Line, row: Int, column: Int, links: [List<Line>]) -> Bool {
   cell = row * cells.side + column
   0 <= cell < links.size and every link in links[cell] { not move.crosses(link) }

@@ -148,7 +148,7 @@ proof fn lines_bound_distance(x: F64, line: Int, count: Int) {
 proof fn square_keeps_bound(x: F64, count: Int) {
   require 1 <= count <= 27, x.abs() <= 1.653 * F64(count)
 
-  claim x * x <= 2.74 * F64(count * count) by { cases count }
+  claim x * x <= 2.74 * F64(count * count)
 }
 
 // The square of the farthest that an offset can span, in half cells.

@@ -71,7 +71,6 @@ proof fn score_is_true(part: Tally, whole: Tally, some_pairs: [Pair], pairs: [Pa
   by_chance = some_pairs.size * small_ends * (2 * whole.large + whole.mixed)
   seen = 100 * (part.mixed * 2 * pairs.size * pairs.size)
   prove some_pairs.size * (2 * small_ends * (ends - small_ends)) == 2 * by_chance
-  prove 100 * part.mixed * (ends * ends) == 2 * seen
   if by_chance > 0 { twos_cancel(seen, by_chance) }
 }
 
@@ -120,14 +119,6 @@ proof fn one_more_is_tallied(
   }
 
   claim are_tallies_of(after, pairs + [pair], all)
-
-  prove every i in 0..90 { is_tally_of(after[i], pairs_in(i, pairs + [pair], all), all) } by {
-    if wedge_of(all[pair.first].at) == i {
-      prove pairs_in(i, pairs + [pair], all) == pairs_in(i, pairs, all) + [pair]
-    } else {
-      prove pairs_in(i, pairs + [pair], all) == pairs_in(i, pairs, all)
-    }
-  }
 }
 
 proof fn wedge_score_is_true(
@@ -157,7 +148,6 @@ proof fn reading_ignores_order(reading: Reading, pairs: [Pair], others: [Pair], 
   claim if is_permutation(pairs, others) { is_reading_of(reading, others, all) }
 
   if is_permutation(pairs, others) {
-    score_ignores_order(pairs, pairs, others, others, all)
     prove every i in 0..90 {
       true_wedge_score(i, pairs, all) == true_wedge_score(i, others, all)
     } by {

@@ -61,8 +61,9 @@ proof fn neighbors_are_in_adjacent_cells(a: Disc, b: Disc) {
 
   claim around.has(cells.cell_of(a.at) - cells.cell_of(b.at))
 
-  beads.inside_is_bounded(a.at)
+  // Both places are in the drum, so rounding moves them by far less than the cells' extra hair.
   beads.inside_is_bounded(b.at)
+  beads.inside_is_bounded(a.at)
   lines_are_adjacent(a.at.x, b.at.x)
   lines_are_adjacent(a.at.y, b.at.y)
 }
