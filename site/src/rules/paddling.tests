@@ -63,6 +63,7 @@ test "beads keep their room among Fins or Scoops, turning or stopped" {
     (55, 45, -20.0),
     (85, 10, 8.0),
     (85, 90, 20.0),
+    (85, 90, -20.0),
   )
 
   var tumbled = filled(Recipe { fill, small })
