@@ -70,6 +70,15 @@ test "beads keep their room among Fins or Scoops, turning or stopped" {
   expect worst_crushing(edit tumbled, fitted, [rpm, rpm, 0.0]) <= 1.0
 }
 
+// The hardest landings come at top speed, and a scoop is a different shape in reverse.
+test "beads keep their room among Fins or Scoops at the ends of the sliders, either way" {
+  set_time_limit(20m)
+  fitted = if each(false, true) { paddles.scoops() } else { paddles.fins() }
+  var tumbled = filled(Recipe { fill: each(10, 85), small: each(10, 90) })
+  rpm = each(20.0, -20.0)
+  expect worst_crushing(edit tumbled, fitted, [rpm, -rpm]) <= 1.0
+}
+
 // These are the settings that are known to miss one pair in 100. They reach about 1.2.
 test "Scoops that are driven backward through a full drum crush only a few more" {
   set_time_limit(10m)
