@@ -60,7 +60,7 @@ pub fn Drum.turn(edit self, spin: F64, paddles: Barrier = no_paddles) {
   sliding = @beads.filter(bead => zones.zone_at(bead.at) == :sliding)
   footing = @beads.filter(bead => zones.zone_at(bead.at) == :footing)
     + paddles.pegs.filter(peg => zones.zone_at(peg.at) != :deep)
-  proposed = flow.advance(sliding, footing, @angle, spin)
+  proposed = flow.advance(sliding, footing, @angle, spin, not paddles.fitted.is_empty())
 
   var next = 0
   for edit bead in @beads {

@@ -6,8 +6,12 @@ import ./neighbors { Disc, Pair }
 // A step is cut into ticks. Faster beads hit harder, and need more ticks to keep their room. The
 // aim is for a typical bead to move by no more than `longest_stride` of its radius in each.
 const fewest_ticks = 8
-const most_ticks = 12
 const longest_stride = 0.18
+
+// Paddles leave tall hollows behind them, which the whole bed falls into.
+fn most_ticks(has_paddles: Bool) -> Int {
+  if has_paddles { 16 } else { 12 }
+}
 
 const ticks_per_search = 4
 pub const step_seconds = longest_tick_seconds * F64(fewest_ticks)
@@ -25,11 +29,17 @@ table mobility_of(size: BeadSize) -> F64 {
 
 // Where the `loose` beads are a step later, in the same order. The drum starts at `angle`, and
 // turns by `spin` radians a second.
-pub fn advance(loose: [Bead], held: [Bead], angle: F64, spin: F64) -> List<Bead> {
+pub fn advance(
+  loose: [Bead],
+  held: [Bead],
+  angle: F64,
+  spin: F64,
+  has_paddles: Bool,
+) -> List<Bead> {
   claim result.size == loose.size
   claim every i, bead in loose { result[i].size == bead.size }
 
-  ticks = ticks_for(loose)
+  ticks = ticks_for(loose, has_paddles)
   tick_seconds = step_seconds / F64(ticks)
   var bodies = loose.map(bead => Body {
     size: bead.size,
@@ -63,12 +73,12 @@ pub fn advance(loose: [Bead], held: [Bead], angle: F64, spin: F64) -> List<Bead>
 }
 
 // The typical stride is a root mean square, so a few stray beads don't make the whole step costly.
-fn ticks_for(loose: [Bead]) -> Int {
+fn ticks_for(loose: [Bead], has_paddles: Bool = false) -> Int {
   if loose.is_empty() { return fewest_ticks }
 
   squares = loose.sum(bead => (bead.velocity / bead.size.radius).length_squared())
   radii_per_step = (squares / F64(loose.size)).sqrt() * step_seconds
-  (radii_per_step / longest_stride).ceil().to_int_clamped(fewest_ticks, most_ticks)
+  (radii_per_step / longest_stride).ceil().to_int_clamped(fewest_ticks, most_ticks(has_paddles))
 }
 
 // Places turn with the drum, so a bead feels the centrifugal and Coriolis forces as well as

@@ -13,3 +13,4 @@ expect ticks_for([]) == 8
 expect ticks_for(moving(10, :small, 100.0)) == 10
 expect ticks_for(moving(10, :large, 100.0)) == 8
 expect ticks_for(moving(10, :large, 400.0)) == 12
+expect ticks_for(moving(10, :large, 400.0), has_paddles: true) == 16

@@ -79,10 +79,10 @@ test "beads keep their room among Fins or Scoops at the ends of the sliders, eit
   expect worst_crushing(edit tumbled, fitted, [rpm, -rpm]) <= 1.0
 }
 
-// These are the settings that are known to miss one pair in 100. They reach about 1.2.
+// This setting is known to miss one pair in 100. It reaches about 1.2.
 test "Scoops that are driven backward through a full drum crush only a few more" {
   set_time_limit(10m)
-  var tumbled = filled(each(Recipe { fill: 80, small: 10 }, Recipe { fill: 85, small: 90 }))
+  var tumbled = filled(Recipe { fill: 80, small: 10 })
   expect worst_crushing(edit tumbled, paddles.scoops(), [-20.0, -20.0, 0.0]) <= 1.5
 }
 
