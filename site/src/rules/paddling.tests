@@ -110,6 +110,17 @@ test "beads that start clear of drawn paddles keep their room, and stay out of t
   expect tumbled.beads.count(bead => is_within(2.2, bead, fitted)) == 0
 }
 
+// Three taps at the axle make these. Each slot between them narrows to nothing.
+test "paddles that meet at a sharp angle don't swallow beads" {
+  set_time_limit(5m)
+  spokes = Paddle(point(0.0, 0.0)).repeated(24)
+  laid = filling.fill(Recipe { fill: 20, small: 90 }, 1)
+  var tumbled = Drum(laid.filter(bead => not is_within(2.2 + bead.size.radius, bead, spokes)))
+  met = Barrier(spokes)
+  for _ in 0..1200 { tumbled.turn(-20.0 * tau / 60.0, met) }
+  expect tumbled.beads.count(bead => is_within(2.2, bead, spokes)) == 0
+}
+
 // A pocket that's sealed full has less room than its beads need, since the paddles take some.
 test "paddles that are drawn through the bed crush at most five pairs in 100" {
   set_time_limit(20m)
