@@ -35,12 +35,18 @@ pub spec fn goes_through(from: Point, to: Point, all: [Paddle]) -> Bool {
   }
 }
 
+// A bead whose center is here would be mostly hidden, since a paddle is drawn 4.4 thick.
+pub spec fn is_under(at: Point, pegs: [Bead]) -> Bool {
+  any peg in pegs { (peg.at - at).length_squared() < 2.2 * 2.2 }
+}
+
 // Each cell has the `links` between pegs that come into it.
 pub type Barrier {
   pub readonly fitted: List<Paddle>,
   pub readonly pegs: List<Bead>,
   links: List<List<Line>>,
 }
+  claim identical(@pegs, pegs_of(@fitted))
   claim @links.size == cells.cell_count()
   claim every paddle in @fitted { is_filed_up_to(paddle, paddle.pegs.size, @links) }
 

@@ -1,6 +1,6 @@
 // The drum and its beads. Other modules can only change a Drum through these methods, so the claims
 // here hold whatever they do, and whatever flow.stet works out.
-import ./barrier { Barrier, goes_through, no_paddles }
+import ./barrier { Barrier, goes_through, is_under, no_paddles }
 import ./beads { Bead, BeadSize, is_inside }
 import ./flow { step_seconds }
 import ./layer
@@ -54,6 +54,11 @@ pub fn Drum.turn(edit self, spin: F64, paddles: Barrier = no_paddles) {
   claim every i in 0..before.size {
     not goes_through(before[i].at, @beads[i].at, paddles.fitted)
       or identical(@beads[i].at, before[i].at)
+  }
+
+  // No bead disappears into a paddle. It's only under one if that was laid over it.
+  claim every i in 0..before.size {
+    if is_under(@beads[i].at, paddles.pegs) { is_under(before[i].at, paddles.pegs) }
   }
 
   zones = layer.find(@beads, paddles.pegs, spin)
