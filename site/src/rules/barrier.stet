@@ -1,8 +1,9 @@
 // The paddles, as the beads meet them. Their pegs push beads away, but now and then one is flung or
-// squeezed too hard for that. So the drum also asks here whether a move would go through a paddle.
-import ./beads { Bead, Point, point }
+// squeezed too hard for that. So the drum also asks here whether a move would go through a paddle,
+// or end under one.
+import ./beads { Bead, Point, is_inside, point }
 import ./grid { Grid }
-import ./paddles { Paddle, pegs_of }
+import ./paddles { Paddle, peg_size, pegs_of }
 
 part proofs/barrier
 
@@ -40,15 +41,17 @@ pub spec fn is_under(at: Point, pegs: [Bead]) -> Bool {
   any peg in pegs { (peg.at - at).length_squared() < 2.2 * 2.2 }
 }
 
-// Each cell has the `links` between pegs that come into it.
+// Each cell has the `links` between pegs that come into it, and the `numbers` of its own pegs.
 pub type Barrier {
   pub readonly fitted: List<Paddle>,
   pub readonly pegs: List<Bead>,
   links: List<List<Line>>,
+  numbers: List<List<Size>>,
 }
   claim identical(@pegs, pegs_of(@fitted))
   claim @links.size == cells.cell_count()
   claim every paddle in @fitted { is_filed_up_to(paddle, paddle.pegs.size, @links) }
+  claim are_numbered(@pegs, @numbers)
 
 pub const no_paddles = Barrier([])
 
@@ -64,7 +67,16 @@ pub fn Barrier.new(fitted: [Paddle]) -> Barrier {
     }
   }
 
-  Barrier { fitted, pegs: pegs_of(fitted), links }
+  pegs = pegs_of(fitted)
+  Barrier { fitted, links, numbers: numbers_by_cell(pegs), pegs }
+}
+
+fn numbers_by_cell(pegs: [Bead]) -> List<List<Size>> {
+  claim are_numbered(pegs, result)
+
+  var numbers = List.filled(cells.cell_count(), List<Size>())
+  for i, peg in pegs { numbers[cells.cell_of(peg.at)].push(i) }
+  numbers
 }
 
 fn file(link: Line, edit links: [List<Line>]) {
@@ -96,6 +108,30 @@ pub fn Barrier.blocks(self, from: Point, to: Point) -> Bool {
   proof clear_block_is_enough(move, @links)
   false
 }
+
+pub fn Barrier.covers(self, at: Point) -> Bool {
+  claim if is_inside(at) { result == is_under(at, @pegs) }
+
+  if @pegs.is_empty() { return false }
+  block = block_around(at)
+  for row in block.top..block.bottom {
+    invariant is_bare_in(at, Block { ..block, bottom: row }, @pegs, @numbers)
+
+    for column in block.left..block.right {
+      if @numbers[row * cells.side + column].any(i => is_on_peg(at, @pegs[i])) { return true }
+    }
+  }
+
+  proof bare_block_is_enough(at, @pegs, @numbers)
+  false
+}
+
+fn is_on_peg(at: Point, peg: Bead) -> Bool {
+  (peg.at - at).length_squared() < peg_size.radius * peg_size.radius
+}
+
+// The cells in which a peg could cover a place, with some room for rounding.
+fn block_around(at: Point) -> Block { Line { from: at - 3.0, to: at + 3.0 }.block() }
 
 // The cells that the box around a line comes into. They stop short of `right` and `bottom`.
 data Block { left: Int, right: Int, top: Int, bottom: Int }

@@ -72,7 +72,8 @@ pub fn Drum.turn(edit self, spin: F64, paddles: Barrier = no_paddles) {
     bead.velocity = beads.Point.zero()
     if zones.zone_at(bead.at) != :sliding { continue }
     to = proposed[next].at
-    if is_inside(to) and not paddles.blocks(bead.at, to) {
+    is_swallowed = paddles.covers(to) and not paddles.covers(bead.at)
+    if is_inside(to) and not is_swallowed and not paddles.blocks(bead.at, to) {
       bead = Bead { ..proposed[next], size: bead.size }
     }
 

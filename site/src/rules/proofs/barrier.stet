@@ -1,4 +1,4 @@
-// Why it's enough to try the links in the cells around a move.
+// Why it's enough to try the links in the cells around a move, and the pegs around its end.
 part of barrier
 
 spec fn is_in_cell(link: Line, row: Int, column: Int, links: [List<Line>]) -> Bool {
@@ -71,5 +71,82 @@ proof fn clear_block_is_enough(move: Line, links: [List<Line>]) {
     if is_filed(link, links) { not move.crosses(link) }
   } by {
     filed_link_is_tried(move, link, links)
+  }
+}
+
+spec fn are_numbered(pegs: [Bead], numbers: [List<Size>]) -> Bool {
+  numbers.size == cells.cell_count()
+    and every i, peg in pegs { numbers[cells.cell_of(peg.at)].has(i) }
+}
+
+spec fn is_bare_in_cell(
+  at: Point,
+  row: Int,
+  column: Int,
+  pegs: [Bead],
+  numbers: [List<Size>],
+) -> Bool {
+  cell = row * cells.side + column
+  0 <= cell < numbers.size
+    and every i in numbers[cell] { i < pegs.size and not is_on_peg(at, pegs[i]) }
+}
+
+spec fn is_bare_in(at: Point, block: Block, pegs: [Bead], numbers: [List<Size>]) -> Bool {
+  every row in block.top..block.bottom {
+    every column in block.left..block.right { is_bare_in_cell(at, row, column, pegs, numbers) }
+  }
+}
+
+proof fn covering_peg_is_near(at: Point, peg: Bead) {
+  require is_inside(at), is_on_peg(at, peg)
+
+  claim at.x - 3.0 <= peg.at.x <= at.x + 3.0 and at.y - 3.0 <= peg.at.y <= at.y + 3.0
+
+  beads.inside_is_bounded(at)
+  short_has_short_sides(peg.at - at)
+  close_is_between(at.x, peg.at.x)
+  close_is_between(at.y, peg.at.y)
+}
+
+proof fn short_has_short_sides(apart: Point) {
+  require apart.length_squared() < 2.2 * 2.2
+
+  claim apart.x.abs() <= 2.5 and apart.y.abs() <= 2.5
+}
+
+proof fn close_is_between(a: F64, b: F64) {
+  require a.abs() <= 150.001, (b - a).abs() <= 2.5
+
+  claim a - 3.0 <= b <= a + 3.0
+
+  prove b.abs() <= 160.0
+}
+
+proof fn numbered_peg_is_tried(at: Point, i: Int, pegs: [Bead], numbers: [List<Size>]) {
+  require are_numbered(pegs, numbers), is_bare_in(at, block_around(at), pegs, numbers)
+  require is_inside(at), 0 <= i < pegs.size
+
+  claim not is_on_peg(at, pegs[i])
+
+  peg = pegs[i]
+  if is_on_peg(at, peg) {
+    covering_peg_is_near(at, peg)
+    lines_keep_order(at.x - 3.0, peg.at.x)
+    lines_keep_order(peg.at.x, at.x + 3.0)
+    lines_keep_order(at.y - 3.0, peg.at.y)
+    lines_keep_order(peg.at.y, at.y + 3.0)
+    prove is_bare_in_cell(at, cells.line_of(peg.at.y), cells.line_of(peg.at.x), pegs, numbers)
+  }
+}
+
+proof fn bare_block_is_enough(at: Point, pegs: [Bead], numbers: [List<Size>]) {
+  require are_numbered(pegs, numbers), is_bare_in(at, block_around(at), pegs, numbers)
+
+  claim if is_inside(at) { not is_under(at, pegs) }
+
+  if is_inside(at) {
+    prove every i in 0..pegs.size { not is_on_peg(at, pegs[i]) } by {
+      numbered_peg_is_tried(at, i, pegs, numbers)
+    }
   }
 }
