@@ -24,6 +24,14 @@ test "no bead gets out of a sealed quarter of a turning drum" {
   for i, bead in tumbled.beads { expect quarter_of(bead) == quarter_of(start[i]) }
 }
 
+// One tap at the axle makes these paddles. The drum stops with a full quarter beside an empty one.
+test "beads that are buried behind a paddle don't churn in a stopped drum" {
+  set_time_limit(10m)
+  var tumbled = filled(Recipe { fill: 55, small: 90 })
+  _ = worst_crushing(edit tumbled, cross(), [8.0, 8.0, 0.0])
+  expect tumbled.beads.count(bead => bead.velocity.length() > 40.0) == 0
+}
+
 // The drum would refuse a move through the paddle anyway. It's the pegs that keep a bead outside.
 test "a bead that's flung at a paddle at top speed ends up clear of it, on the same side" {
   (size, spin) = (each(BeadSize.all), each(0.0, 2.1, -2.1))
