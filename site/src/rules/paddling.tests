@@ -5,7 +5,7 @@ import ./barrier { Barrier }
 import ./beads { Bead, BeadSize, direction, point }
 import ./bed
 import ./drum { Drum }
-import ./filling { Recipe }
+import ./filling { Recipe, SharePercent }
 import ./paddles { Paddle }
 
 // Four paddles that meet at the axle, and so seal off the drum's quarters.
@@ -30,6 +30,31 @@ test "beads that are buried behind a paddle don't churn in a stopped drum" {
   var tumbled = filled(Recipe { fill: 55, small: 90 })
   _ = worst_crushing(edit tumbled, cross(), [8.0, 8.0, 0.0])
   expect tumbled.beads.count(bead => bead.velocity.length() > 40.0) == 0
+}
+
+// The rest of the drum is empty, so there's open air just beyond both sides of the pocket.
+test "no bead moves in a pocket that's sealed full, whatever its shape and their speeds" (
+  small: SharePercent,
+  tilt: i8,
+  width: u8,
+  velocity: (i8, i8),
+  spin: i8,
+) {
+  set_time_limit(5m)
+
+  // It's a slice from the axle to the wall, and all of it is below the bed's surface.
+  middle = direction(tau / 4.0 + F64(tilt) / 250.0)
+  half = 0.1 + F64(width) / 200.0
+  var stroke = Paddle(middle.rotate(direction(half)) * 100.0)
+  stroke.extend_to(point(0.0, 0.0))
+  stroke.extend_to(middle.rotate(direction(-half)) * 150.0)
+  start = filling.fill(Recipe { fill: 85, small }, 1)
+    .filter(bead => bead.at.dot(middle) > bead.at.length() * half.cos())
+    .filter(bead => not is_within(2.2, bead, [stroke]))
+    .map(bead => Bead { ..bead, velocity: point(F64(velocity.0), F64(velocity.1)) * 3.0 })
+  var sealed = Drum(start)
+  sealed.turn(F64(spin) / 60.0, Barrier([stroke]))
+  for i, bead in start { expect sealed.beads[i].at == bead.at }
 }
 
 // The drum would refuse a move through the paddle anyway. It's the pegs that keep a bead outside.
