@@ -36,7 +36,7 @@ pub fn Drum.turn(edit self, spin: F64, paddles: Barrier = no_paddles) {
 
   // A bead outside the sliding layer keeps exactly its place in the drum.
   claim every i in 0..before.size {
-    layer.find(before, paddles.pegs, spin).zone_at(before[i].at) == :sliding
+    layer.find(before, paddles, spin).zone_at(before[i].at) == :sliding
       or identical(@beads[i].at, before[i].at)
   }
 
@@ -61,7 +61,7 @@ pub fn Drum.turn(edit self, spin: F64, paddles: Barrier = no_paddles) {
     if is_under(@beads[i].at, paddles.pegs) { is_under(before[i].at, paddles.pegs) }
   }
 
-  zones = layer.find(@beads, paddles.pegs, spin)
+  zones = layer.find(@beads, paddles, spin)
   sliding = @beads.filter(bead => zones.zone_at(bead.at) == :sliding)
   footing = @beads.filter(bead => zones.zone_at(bead.at) == :footing)
     + paddles.pegs.filter(peg => zones.zone_at(peg.at) != :deep)

@@ -1,5 +1,7 @@
 // Finds the sliding layer. It's wherever beads are near open air, and a little deeper where they're
-// moving too fast to lock. All the others are the solid mass, which turns with the drum.
+// moving too fast to lock. It doesn't reach through a paddle. All the other beads are the solid
+// mass, which turns with the drum.
+import ./barrier { Barrier, no_paddles }
 import ./beads { Bead, BeadSize, Point, is_inside, wall_radius }
 import ./grid { Grid }
 
@@ -45,6 +47,18 @@ const is_interior = List.filled_by(
   cell => cells.center_of(cell).length() < wall_radius - cell_size,
 )
 
+// The same depths, in steps from one cell to the next.
+const layer_steps = (depth / cell_size).to_int_clamped()
+const locking_steps = (locking_depth / cell_size).to_int_clamped()
+const too_far = locking_steps + 1
+
+// The cells' centers, drawn in from the wall so that no way between them goes round a paddle's end
+// there.
+const waypoints = List.filled_by(cells.cell_count(), cell => {
+  (center, limit) = (cells.center_of(cell), wall_radius - cell_size)
+  center * (limit / max(center.length(), limit))
+})
+
 // The footing is the top of the solid mass, which the layer slides over.
 pub type Zone = sliding | footing | deep
 
@@ -86,15 +100,18 @@ pub spec fn may_slide(at: Point, all: [Bead], pegs: [Bead]) -> Bool {
   is_near_air(at, 28.0, all, pegs) or (is_stirred and is_near_air(at, 43.0, all, pegs))
 }
 
-pub fn find(all: [Bead], pegs: [Bead] = [], spin: F64 = 0.0) -> Layer {
+pub fn find(all: [Bead], paddles: Barrier = no_paddles, spin: F64 = 0.0) -> Layer {
   claim if every bead in all { is_inside(bead.at) } {
     every bead in all {
-      if result.zone_at(bead.at) == :sliding { may_slide(bead.at, all, pegs) }
+      if result.zone_at(bead.at) == :sliding { may_slide(bead.at, all, paddles.pegs) }
     }
   }
 
+  pegs = paddles.pegs
   is_air = open_air(all, pegs, spin)
-  var is_sliding = widened(is_air, within_layer)
+  (is_near, steps) = (widened(is_air, within_layer), steps_from_gaps(is_air, all, paddles))
+  var is_sliding =
+    List.filled_by(is_near.size, cell => is_near[cell] and steps[cell] <= layer_steps)
   for bead in all {
     // A cell slides because air is near, or because it has a fast bead and air isn't far.
     invariant every cell, is_in in is_sliding { not is_in or has_cause(cell, is_air, all) }
@@ -102,7 +119,8 @@ pub fn find(all: [Bead], pegs: [Bead] = [], spin: F64 = 0.0) -> Layer {
     is_fast = bead.velocity.length_squared() > locking_speed * locking_speed
     if not is_fast { continue }
     cell = cells.cell_of(bead.at)
-    is_sliding[cell] = is_sliding[cell] or within_locking_depth.any(offset => is_air[cell + offset])
+    if is_sliding[cell] or steps[cell] > locking_steps { continue }
+    is_sliding[cell] = within_locking_depth.any(offset => is_air[cell + offset])
   }
 
   prove if every bead in all { is_inside(bead.at) } {
@@ -158,6 +176,40 @@ fn add_cover(edit covered: [Int], all: [Bead]) {
   claim every cell, cover in covered { cover == (old covered)[cell] + cover_in(cell, all) }
 
   for bead in all { covered[cells.cell_of(bead.at)] += cover_of(bead.size) }
+}
+
+// How many steps each cell is from a gap, by a way that crosses no paddle. A gap is open air, or a
+// spot that only paddles keep from being air, as in a narrow chute. With no paddles it's all zeros,
+// since nothing can be in the way.
+fn steps_from_gaps(is_air: [Bool], all: [Bead], paddles: Barrier) -> List<Int> {
+  if paddles.fitted.is_empty() { return List.filled(is_air.size, 0) }
+
+  var covered = List.filled(is_air.size, 0)
+  add_cover(edit covered, all)
+  var steps = List.filled(is_air.size, too_far), waiting = Deque<Int>()
+  for cell, is_in in is_air {
+    is_gap = is_in
+      or (is_interior[cell]
+        and cover_around(cell, covered) == 0
+        and not paddles.covers(waypoints[cell]))
+    if not is_gap { continue }
+    steps[cell] = 0
+    waiting.push_back(cell)
+  }
+
+  while waiting.pop_front() is some(cell) {
+    for offset in around {
+      next = cell + offset
+      if steps[next] <= steps[cell] + 1 or paddles.blocks(waypoints[cell], waypoints[next]) {
+        continue
+      }
+
+      steps[next] = steps[cell] + 1
+      waiting.push_back(next)
+    }
+  }
+
+  steps
 }
 
 // Grows a region by going round its edge with a brush.

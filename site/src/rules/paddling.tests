@@ -50,11 +50,36 @@ test "no bead moves in a pocket that's sealed full, whatever its shape and their
   stroke.extend_to(middle.rotate(direction(-half)) * 150.0)
   start = filling.fill(Recipe { fill: 85, small }, 1)
     .filter(bead => bead.at.dot(middle) > bead.at.length() * half.cos())
-    .filter(bead => not is_within(2.2, bead, [stroke]))
     .map(bead => Bead { ..bead, velocity: point(F64(velocity.0), F64(velocity.1)) * 3.0 })
   var sealed = Drum(start)
   sealed.turn(F64(spin) / 60.0, Barrier([stroke]))
-  for i, bead in start { expect sealed.beads[i].at == bead.at }
+
+  // A bead that the paddle was laid over is on neither side of it.
+  for i, bead in start {
+    expect sealed.beads[i].at == bead.at or is_within(3.2, bead, [stroke])
+  }
+}
+
+// Its sides are too close for open air between them, and the air outside is beyond a paddle.
+test "beads fall through a narrow chute" {
+  (half_width, tilt) = (each(3.6, 4.0, 5.0), each(0.0, 0.3, 0.8))
+  turn = direction(tilt)
+  sides = [half_width, -half_width].map(x => {
+    var side = Paddle(point(x, -149.0).rotate(turn))
+    side.extend_to(point(x, 0.0).rotate(turn))
+    side
+  })
+
+  var dropped = Drum(
+    List.filled_by(10, k => Bead {
+      size: :small,
+      at: point(0.0, F64(k) * 2.5 - 135.0).rotate(turn),
+    }),
+    angle: -tilt,
+  )
+  met = Barrier(sides)
+  for _ in 0..120 { dropped.turn(0.0, met) }
+  expect bed.upright_beads(dropped).all(bead => bead.at.y > 100.0)
 }
 
 // The drum would refuse a move through the paddle anyway. It's the pegs that keep a bead outside.
@@ -94,6 +119,7 @@ test "beads keep their room among Fins or Scoops, turning or stopped" {
     (35, 45, 4.0),
     (55, 45, 1.7),
     (55, 45, -20.0),
+    (80, 10, -20.0),
     (85, 10, 8.0),
     (85, 90, 20.0),
     (85, 90, -20.0),
@@ -110,13 +136,6 @@ test "beads keep their room among Fins or Scoops at the ends of the sliders, eit
   var tumbled = filled(Recipe { fill: each(10, 85), small: each(10, 90) })
   rpm = each(20.0, -20.0)
   expect worst_crushing(edit tumbled, fitted, [rpm, -rpm]) <= 1.0
-}
-
-// This setting is known to miss one pair in 100. It reaches about 1.2.
-test "Scoops that are driven backward through a full drum crush only a few more" {
-  set_time_limit(10m)
-  var tumbled = filled(Recipe { fill: 80, small: 10 })
-  expect worst_crushing(edit tumbled, paddles.scoops(), [-20.0, -20.0, 0.0]) <= 1.5
 }
 
 // A stroke with two bends, and up to seven copies. They often cross, and seal off pockets.
@@ -154,10 +173,9 @@ test "paddles that meet at a sharp angle don't swallow beads" {
   expect tumbled.beads.count(bead => is_within(2.2, bead, spokes)) == 0
 }
 
-// A pocket that's sealed full has less room than its beads need, since the paddles take some.
-test "paddles that are drawn through the bed crush at most five pairs in 100" {
+test "beads keep their room among paddles that are drawn through the bed" {
   set_time_limit(20m)
   fitted = each(cross(), scribbled(2), scribbled(5), Paddle(point(20.0, 0.0)).repeated(24))
   var tumbled = filled(Recipe { fill: 55, small: 45 })
-  expect worst_crushing(edit tumbled, fitted, [3.0, -20.0, 0.0]) <= 5.0
+  expect worst_crushing(edit tumbled, fitted, [3.0, -20.0, 0.0]) <= 1.0
 }
