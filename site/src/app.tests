@@ -5,7 +5,7 @@ import ./rules/filling { Recipe }
 import ./rules/mixing
 import ./viewer {
   bars_near, census, color_at, colors_near, is_blue, is_dark, is_gold, is_green, is_red, is_silver,
-  is_turning, on_gauge, open_drum, pixel_of, point_at, run_for, shown_score,
+  is_turning, on_gauge, open_drum, pixel_of, point_at, run_for, shown_score, tap_at,
 }
 
 with test_tabs
@@ -149,14 +149,21 @@ test "the oldest paddles make room for new ones" {
   tab = open_tab("/")
   tab.type("Copies", "7")
   for fitted in [7, 14, 21, 21] {
-    point_at(tab, point(0.0, -100.0))
-    tab.pointer_down()
-    tab.pointer_up()
+    tap_at(tab, point(0.0, -100.0))
     expect tab.is_visible("{fitted} fitted")
   }
 
   tab.click("Clear")
   expect tab.is_visible("None yet")
+}
+
+test "Undo brings back drawn paddles that Scoops replaced" {
+  set_time_limit(2m)
+  tab = open_tab("/")
+  tap_at(tab, point(0.0, -100.0))
+  tab.click("Scoops")
+  tab.click("Undo")
+  expect tab.is_visible("4 fitted")
 }
 
 // The bed is layered, so a score that went by color would leap when the beads all look alike.

@@ -64,6 +64,12 @@ pub fn point_at(tab: BrowserTab, at: Point) {
   tab.point_at(css("canvas"), pixel.x, pixel.y)
 }
 
+pub fn tap_at(tab: BrowserTab, at: Point) {
+  point_at(tab, at)
+  tab.pointer_down()
+  tab.pointer_up()
+}
+
 pub fn is_gold(color: TestColor) -> Bool { Int(color.r) > Int(color.b) + 40 and color.g > color.b }
 
 pub fn is_blue(color: TestColor) -> Bool { Int(color.b) > Int(color.r) + 40 and color.b > color.g }
