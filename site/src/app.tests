@@ -1,11 +1,13 @@
 import math { tau }
+import random
 import test_tabs { TestColor, css, open_tab, wait }
 import ./rules/beads { direction, point }
 import ./rules/filling { Recipe }
 import ./rules/mixing
 import ./viewer {
-  bars_near, census, color_at, colors_near, is_blue, is_dark, is_gold, is_green, is_red, is_silver,
-  is_turning, on_gauge, open_drum, pixel_of, point_at, run_for, shown_score, tap_at,
+  bars_near, census, color_at, colors_near, fitted_count, is_blue, is_dark, is_gold, is_green,
+  is_red, is_silver, is_turning, on_gauge, open_drum, pixel_of, point_at, run_for, shown_score,
+  tap_at,
 }
 
 with test_tabs
@@ -164,6 +166,30 @@ test "Undo brings back drawn paddles that Scoops replaced" {
   tab.click("Scoops")
   tab.click("Undo")
   expect tab.is_visible("4 fitted")
+}
+
+test "Undo goes back through any changes to the paddles, one at a time" {
+  set_time_limit(5m)
+  tab = open_tab("/")
+  var rng = random.new(each(1..=3)), earlier = List<Text>()
+  for _ in 0..6 {
+    // Each round is some strokes, which may push out old paddles, and then a button.
+    for _ in 0..=rng.below(5) {
+      earlier.push(fitted_count(tab))
+      tab.type("Copies", "{4 + rng.below(5)}")
+      tap_at(tab, point(F64(earlier.size), -100.0))
+    }
+
+    earlier.push(fitted_count(tab))
+    tab.click(["Fins", "Scoops", "Clear", "Mill", "Petals"][rng.below(5)])
+  }
+
+  for count in reverse earlier {
+    tab.click("Undo")
+    expect fitted_count(tab) == count
+  }
+
+  expect tab.is_disabled("Undo")
 }
 
 // The bed is layered, so a score that went by color would leap when the beads all look alike.

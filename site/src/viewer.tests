@@ -52,6 +52,8 @@ pub fn bars_near(tab: BrowserTab, angle: F64) -> List<TestColor> {
 
 pub fn census(tab: BrowserTab) -> Text { tab.texts(css(".census"))[0] }
 
+pub fn fitted_count(tab: BrowserTab) -> Text { tab.texts(css(".fitted"))[0] }
+
 pub fn is_turning(tab: BrowserTab) -> Bool {
   run_for(tab, 200ms)
   before = colors_near(tab, point(0.0, 110.0))

@@ -43,7 +43,7 @@ pub view Controls() {
   <section>
     <header>
       <h2>"Paddles"</h2>
-      <span>
+      <span class="fitted">
         if @fitted.is_empty() { "None yet" } else { "{@fitted.size} fitted" }
       </span>
     </header>
