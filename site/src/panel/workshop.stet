@@ -1,12 +1,16 @@
 // The paddles that have been fitted, and the one that's being drawn.
+import extra/undo
 import icons { Icon }
 import ../rules/beads { Point }
 import ../rules/paddles { Paddle, most_paddles }
 
 type Copies = Int where 1 <= it <= 8
 
-// A set is a paddle and its copies, which are undone together.
+// A set is a paddle and its copies. Every change to the sets goes through the history, so that
+// nothing that was drawn is lost for good.
 var sets: List<List<Paddle>> = []
+var history = undo.History<List<List<Paddle>>>.new()
+
 var sketch: Paddle? = none
 var copies: Copies = 4
 
@@ -30,13 +34,15 @@ pub fn finish() {
 }
 
 // If the drum is full of paddles, the oldest make room.
-fn fit(take set: List<Paddle>) {
-  @sets.push(set)
-  while @sets.sum(kept => kept.size) > most_paddles { _ = @sets.remove(0) }
+fn fit(set: List<Paddle>) {
+  @history.change(edit @sets, (edit all) => {
+    all.push(set)
+    while all.sum(kept => kept.size) > most_paddles { _ = all.remove(0) }
+  })
 }
 
-pub fn fit_only(take set: List<Paddle>) {
-  @sets = if set.is_empty() { [] } else { [set] }
+pub fn fit_only(set: List<Paddle>) {
+  @history.change(edit @sets, (edit all) => { all = if set.is_empty() { [] } else { [set] } })
 }
 
 pub view Controls() {
@@ -55,7 +61,7 @@ pub view Controls() {
     <div class="buttons">
       <button on.click={fit_only(paddles.fins())}>"Fins"</button>
       <button on.click={fit_only(paddles.scoops())}>"Scoops"</button>
-      <button disabled={@sets.is_empty()} on.click={_ = @sets.pop()}>
+      <button disabled={not @history.can_undo()} on.click={@history.undo(edit @sets)}>
         <Icon name={icons.undo_2}/>"Undo"
       </button>
       <button disabled={@sets.is_empty()} on.click={fit_only([])}>
