@@ -131,6 +131,24 @@ test "a stroke makes a paddle and its copies, which turn with the drum and can b
   expect is_dark(color_at(tab, carried)) and tab.is_disabled("Undo")
 }
 
+test "a paddle can be drawn with the keyboard alone" {
+  set_time_limit(12m)
+  tab = open_drum()
+  tab.click("Pause")
+  tab.type("Copies", "1")
+
+  // The hand starts 100 units above the axle, and each arrow moves it by 5.
+  tab.focus(css("canvas"))
+  tab.press("enter")
+  for key in ["down", "down", "right", "right", "right", "right"] { tab.press(key) }
+  tab.press("enter")
+  wait(20ms)
+  expect tab.is_visible("1 fitted")
+  on_paddle = [point(0.0, -130.0), point(0.0, -95.0), point(15.0, -90.0)]
+  expect on_paddle.all(at => is_silver(color_at(tab, at)))
+  expect is_dark(color_at(tab, point(-15.0, -90.0)))
+}
+
 test "scoops carry beads to the top of the drum, whether they're fitted before a refill or after" {
   set_time_limit(12m)
   tab = open_drum()
