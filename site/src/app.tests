@@ -149,6 +149,33 @@ test "a paddle can be drawn with the keyboard alone" {
   expect is_dark(color_at(tab, point(-15.0, -90.0)))
 }
 
+test "each of the hand's tools does the same by keys as by the pointer" {
+  set_time_limit(20m)
+  tool = each("Draw paddles", "Pour small", "Pour large")
+  var outcomes = List<(Text, Text, List<TestColor>)>()
+  for is_by_keys in [false, true] {
+    tab = open_drum()
+    tab.click("Pause")
+    tab.click("Refill blended")
+    tab.click(tool)
+    if is_by_keys {
+      tab.focus(css("canvas"))
+      for key in ["left", "up", "space"] { tab.press(key) }
+    } else {
+      point_at(tab, point(-5.0, -105.0))
+      tab.pointer_down()
+    }
+
+    run_for(tab, 100ms)
+    if is_by_keys { tab.press("space") } else { tab.pointer_up() }
+    run_for(tab, 250ms)
+    outcomes.push((fitted_count(tab), census(tab), colors_near(tab, point(-5.0, -105.0))))
+    tab.close()
+  }
+
+  expect outcomes[0] == outcomes[1] and not outcomes[0].2.all(is_dark)
+}
+
 test "scoops carry beads to the top of the drum, whether they're fitted before a refill or after" {
   set_time_limit(12m)
   tab = open_drum()
