@@ -7,6 +7,11 @@ main { display: flex; height: 100dvh; }
 
 .stage { position: relative; flex: 1; container-type: size; }
 canvas { position: absolute; width: 100%; height: 100%; touch-action: none; cursor: crosshair; }
+canvas:focus-visible { outline-offset: -3px; }
+canvas:not(:focus-visible) ~ :is(.key-cursor, #key-help) { display: none; }
+.key-cursor { position: absolute; inset: 0; width: 4cqmin; height: 4cqmin; margin: auto; border: 2px solid #fff; border-radius: 50%; box-shadow: 0 0 0 2px #0d1016; pointer-events: none; }
+.key-cursor.down { border-color: #ffd98f; background: #ffd98f55; }
+#key-help { position: absolute; top: 0.6rem; left: 0.8rem; max-width: 11rem; margin: 0; font-size: 0.82rem; color: var(--muted-foreground); pointer-events: none; }
 .no-gpu { position: absolute; inset: 45% 0 auto; text-align: center; }
 
 /* The score sits in the gap at the bottom of the ring, which scales with the stage's shorter side. */

@@ -86,7 +86,9 @@ view Page() {
   <main class="dark">
     <div class="stage">
       <canvas
-        role="img"
+        role="application"
+        tabindex="0"
+        aria-describedby="key-help"
         aria-label="A turning drum of large and small beads. Drag in it to draw a paddle."
         on.mount={@screen = element}
         on.pointerdown={hand.press(event, @angle)}
@@ -94,7 +96,10 @@ view Page() {
         on.pointerup={hand.release(event)}
         on.pointercancel={hand.cancel(event)}
         on.pointerleave={hand.leave()}
+        on.keydown={hand.press_key(event, @angle)}
+        on.blur={hand.lose_focus()}
       ></canvas>
+      <hand.KeyGuide/>
       if @has_gpu == true { <Score percent={@report.mixing.overall}/> }
       if @has_gpu == false { <p class="no-gpu" role="alert">"This page needs WebGPU."</p> }
     </div>

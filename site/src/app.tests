@@ -176,6 +176,19 @@ test "each of the hand's tools does the same by keys as by the pointer" {
   expect outcomes[0] == outcomes[1] and not outcomes[0].2.all(is_dark)
 }
 
+test "a stroke by keys is dropped by Escape, and kept if the focus or a pointer takes over" {
+  set_time_limit(2m)
+  tab = open_tab("/")
+  tab.focus(css("canvas"))
+  for key in ["enter", "escape"] { tab.press(key) }
+  expect tab.is_visible("None yet")
+  for key in ["enter", "tab"] { tab.press(key) }
+  expect tab.is_visible("4 fitted")
+  tab.press_in(css("canvas"), "enter")
+  tap_at(tab, point(80.0, 0.0))
+  expect tab.is_visible("12 fitted")
+}
+
 test "scoops carry beads to the top of the drum, whether they're fitted before a refill or after" {
   set_time_limit(12m)
   tab = open_drum()

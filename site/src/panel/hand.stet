@@ -1,11 +1,15 @@
-// What the pointer does in the drum. `angle` is always how far the drum has turned.
+// What the pointer and the keys do in the drum. `angle` is always how far the drum has turned.
 import ../picture/stage
-import ../rules/beads { BeadSize, Point, direction, is_inside, wall_radius }
+import ../rules/beads { BeadSize, Point, direction, is_inside, point, wall_radius }
 import ../rules/paddles { Paddle }
 import ./workshop
 
 // A stroke may start on the rim or the ring, a little outside the wall.
 const reach = wall_radius + 35.0
+
+// The keys start the hand here, unless the pointer is over the drum.
+const resting_place = point(0.0, -100.0)
+const key_stride = 5.0
 
 table Tool    | title: Str     | pours: BeadSize? {
   pen         | "Draw paddles" | none
@@ -18,8 +22,11 @@ var tool = Tool.pen
 // This is as the viewer sees it, so it doesn't turn with the drum.
 var seen_at: Point? = none
 
-// The pointer that's pressed. Any other finger is ignored until it lifts.
-var holder: Int? = none
+// What's pressing the hand down. Any other finger is ignored until it lifts.
+type Holder = pointer(id: Int) | keys
+var holder: Holder? = none
+
+live keys_at = if @seen_at is some(at) and at.length() < reach { at } else { resting_place }
 
 fn place(angle: F64) -> Point? { @seen_at?.rotate(direction(-angle)) }
 
@@ -34,32 +41,86 @@ pub fn pouring(angle: F64) -> (BeadSize, Point)? {
 }
 
 pub fn press(event: PointerEvent, angle: F64) {
-  if event.button != 0 or @holder is not none { return }
+  if event.button != 0 or @holder is some(:pointer(_)) { return }
+  lift(:keys)
   move(event, angle)
-  @holder = event.id
-  if @tool == :pen and place(angle) is some(at) and at.length() < reach { workshop.begin(at) }
+  put_down(:pointer(event.id), angle)
 }
 
 pub fn move(event: PointerEvent, angle: F64) {
-  if @holder is some(id) and id != event.id { return }
-  @seen_at = stage.place_of(event.x, event.y, event.width, event.height)
+  if @holder is some(held_by) and held_by != :pointer(event.id) { return }
+  move_to(stage.place_of(event.x, event.y, event.width, event.height), angle)
+}
+
+pub fn release(event: PointerEvent) { lift(:pointer(event.id)) }
+
+pub fn cancel(event: PointerEvent) { snatch(:pointer(event.id)) }
+
+pub fn leave() {
+  if @holder is none { @seen_at = none }
+}
+
+// One press puts the hand down and the next lifts it, so that no two keys have to be held at once.
+pub fn press_key(event: KeyEvent, angle: F64) {
+  if event.ctrl or event.alt or event.meta or @holder is some(:pointer(_)) { return }
+  match event.key {
+    "ArrowLeft" => nudge(point(-1.0, 0.0), angle)
+    "ArrowRight" => nudge(point(1.0, 0.0), angle)
+    "ArrowUp" => nudge(point(0.0, -1.0), angle)
+    "ArrowDown" => nudge(point(0.0, 1.0), angle)
+    "Enter" | " " => if not event.repeat { toggle(angle) }
+    "Escape" => snatch(:keys)
+    else => return
+  }
+
+  event.prevent_default()
+}
+
+pub fn lose_focus() {
+  lift(:keys)
+  leave()
+}
+
+fn nudge(way: Point, angle: F64) {
+  to = @keys_at + way * key_stride
+  move_to(to * (wall_radius / max(to.length(), wall_radius)), angle)
+}
+
+fn toggle(angle: F64) {
+  if @holder is not none { return lift(:keys) }
+  move_to(@keys_at, angle)
+  put_down(:keys, angle)
+}
+
+fn move_to(seen: Point, angle: F64) {
+  @seen_at = seen
   if place(angle) is some(at) { workshop.extend_to(at) }
 }
 
-pub fn release(event: PointerEvent) {
-  if @holder != event.id { return }
+fn put_down(held_by: Holder, angle: F64) {
+  @holder = held_by
+  if @tool == :pen and place(angle) is some(at) and at.length() < reach { workshop.begin(at) }
+}
+
+fn lift(held_by: Holder) {
+  if @holder != held_by { return }
   @holder = none
   workshop.finish()
 }
 
-pub fn cancel(event: PointerEvent) {
-  if @holder != event.id { return }
+// Lifts the hand, and throws its stroke away.
+fn snatch(held_by: Holder) {
+  if @holder != held_by { return }
   @holder = none
   workshop.cancel()
 }
 
-pub fn leave() {
-  if @holder is none { @seen_at = none }
+// The style sheet shows these while the keys are in use.
+pub view KeyGuide() {
+  live offset = stage.percents_from_middle(@keys_at)
+
+  <div class="key-cursor" class.down={@holder is not none} style.translate="{@offset.x}cqmin {@offset.y}cqmin"></div>
+  <p id="key-help">"Arrows move the hand. Enter puts it down or lifts it. Escape drops a stroke."</p>
 }
 
 pub view Controls() {

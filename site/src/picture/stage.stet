@@ -27,6 +27,9 @@ pub fn place_of(x: F64, y: F64, width: F64, height: F64) -> Point {
   point(x - width / 2.0, y - height / 2.0) * units_per_pixel(width, height)
 }
 
+// Where the canvas shows a place, in hundredths of its shorter side.
+pub fn percents_from_middle(at: Point) -> Point { at / units_per_pixel(100.0, 100.0) }
+
 // How far clockwise a place is from three o'clock, from -0.5 to 0.5 of a turn.
 pub fn bearing(at: Vec2) -> F32 {
   // A GPU may have no answer for the axle itself.
