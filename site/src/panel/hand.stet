@@ -119,8 +119,14 @@ fn snatch(held_by: Holder) {
 pub view KeyGuide() {
   live offset = stage.percents_from_middle(@keys_at)
 
-  <div class="key-cursor" class.down={@holder is not none} style.translate="{@offset.x}cqmin {@offset.y}cqmin"></div>
-  <p id="key-help">"Arrows move the hand. Enter puts it down or lifts it. Escape drops a stroke."</p>
+  <div
+    class="key-cursor"
+    class.down={@holder is not none}
+    style.translate="{@offset.x}cqmin {@offset.y}cqmin"
+  ></div>
+  <p id="key-help">
+    "Arrows move the hand. Enter puts it down or lifts it. Escape drops a stroke."
+  </p>
 }
 
 pub view Controls() {

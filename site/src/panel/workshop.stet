@@ -1,6 +1,6 @@
 // The paddles that have been fitted, and the one that's being drawn.
-import extra/undo
 import icons { Icon }
+import extra/undo
 import ../rules/beads { Point }
 import ../rules/paddles { Paddle, most_paddles }
 
@@ -42,7 +42,9 @@ fn fit(set: List<Paddle>) {
 }
 
 pub fn fit_only(set: List<Paddle>) {
-  @history.change(edit @sets, (edit all) => { all = if set.is_empty() { [] } else { [set] } })
+  @history.change(edit @sets, (edit all) => {
+    all = if set.is_empty() { [] } else { [set] }
+  })
 }
 
 pub view Controls() {
