@@ -42,12 +42,14 @@ pub fn Drum.turn(edit self, spin: F64, paddles: Barrier = no_paddles) {
 
   // Whatever is called the layer, a bead only moves if it's near open air.
   claim every i in 0..before.size {
-    layer.may_slide(before[i].at, before, paddles.pegs) or identical(@beads[i].at, before[i].at)
+    layer.may_slide(before[i].at, before, paddles.pegs, spin)
+      or identical(@beads[i].at, before[i].at)
   }
 
   // The picture lights up a bead that has any speed, so the solid mass has none.
   claim every i in 0..before.size {
-    layer.may_slide(before[i].at, before, paddles.pegs) or @beads[i].velocity == beads.Point.zero()
+    layer.may_slide(before[i].at, before, paddles.pegs, spin)
+      or @beads[i].velocity == beads.Point.zero()
   }
 
   // No bead gets from one side of a paddle to the other by going through it.

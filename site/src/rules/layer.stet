@@ -64,11 +64,24 @@ pub type Zone = sliding | footing | deep
 
 pub type Layer { is_sliding: List<Bool>, is_in_reach: List<Bool> }
 
-// Open air, as someone who knew nothing of the cells would tell it. It's a spot that's clear of the
-// wall, where the beads and pegs in a square 9.8 wide have less area than 11 small beads. That's
-// 36% of the square, and a bed covers about 90%.
-spec fn is_open_air(spot: Point, all: [Bead], pegs: [Bead]) -> Bool {
-  spot.length_squared() < 147.0 * 147.0 and area_around(spot, all) + area_around(spot, pegs) < 1100
+// Open air, in plain geometry. It's a spot that's clear of the wall, where the beads and pegs in a
+// square 9.8 wide have under 31% of its area, or under 36% in a fast drum. A bed covers 80% or
+// more.
+spec fn is_open_air(spot: Point, all: [Bead], pegs: [Bead], spin: F64) -> Bool {
+  is_on_lattice(spot)
+    and spot.length_squared() < 147.0 * 147.0
+    and area_around(spot, all) + area_around(spot, pegs) < most_area(spin)
+}
+
+// Like `area_around`, this is in hundredths of a small bead's area.
+spec fn most_area(spin: F64) -> Int {
+  if spin.abs() > 0.5 { 1100 } else { 940 }
+}
+
+// If a square could be anywhere, one would fit between loose large beads almost all over the bed.
+spec fn is_on_lattice(spot: Point) -> Bool {
+  (any column in 0..91 { spot.x == (F64(column) + 0.5) * 3.3 - 150.0 })
+    and any row in 0..91 { spot.y == (F64(row) + 0.5) * 3.3 - 150.0 }
 }
 
 spec fn area_around(spot: Point, all: [Bead]) -> Int {
@@ -85,25 +98,25 @@ spec fn is_beside(a: Point, b: Point, distance: F64) -> Bool {
   (a.x - b.x).abs() <= distance and (a.y - b.y).abs() <= distance
 }
 
-spec fn is_near_air(at: Point, distance: F64, all: [Bead], pegs: [Bead]) -> Bool {
+spec fn is_near_air(at: Point, distance: F64, all: [Bead], pegs: [Bead], spin: F64) -> Bool {
   any spot: Point {
-    is_open_air(spot, all, pegs) and (at - spot).length_squared() <= distance * distance
+    is_open_air(spot, all, pegs, spin) and (at - spot).length_squared() <= distance * distance
   }
 }
 
 // The most that the layer may take in. The drum is 300 wide.
-pub spec fn may_slide(at: Point, all: [Bead], pegs: [Bead]) -> Bool {
+pub spec fn may_slide(at: Point, all: [Bead], pegs: [Bead], spin: F64) -> Bool {
   is_stirred = any bead in all {
     is_beside(bead.at, at, 3.4) and bead.velocity.length_squared() > 40.0 * 40.0
   }
 
-  is_near_air(at, 28.0, all, pegs) or (is_stirred and is_near_air(at, 43.0, all, pegs))
+  is_near_air(at, 28.0, all, pegs, spin) or (is_stirred and is_near_air(at, 43.0, all, pegs, spin))
 }
 
 pub fn find(all: [Bead], paddles: Barrier = no_paddles, spin: F64 = 0.0) -> Layer {
   claim if every bead in all { is_inside(bead.at) } {
     every bead in all {
-      if result.zone_at(bead.at) == :sliding { may_slide(bead.at, all, paddles.pegs) }
+      if result.zone_at(bead.at) == :sliding { may_slide(bead.at, all, paddles.pegs, spin) }
     }
   }
 
@@ -125,13 +138,13 @@ pub fn find(all: [Bead], paddles: Barrier = no_paddles, spin: F64 = 0.0) -> Laye
 
   prove if every bead in all { is_inside(bead.at) } {
     every bead in all {
-      if is_sliding[cells.cell_of(bead.at)] { may_slide(bead.at, all, pegs) }
+      if is_sliding[cells.cell_of(bead.at)] { may_slide(bead.at, all, pegs, spin) }
     }
   } by {
     prove every bead in all {
-      if is_sliding[cells.cell_of(bead.at)] { may_slide(bead.at, all, pegs) }
+      if is_sliding[cells.cell_of(bead.at)] { may_slide(bead.at, all, pegs, spin) }
     } by {
-      cause_is_enough(bead.at, is_air, all, pegs)
+      cause_is_enough(bead.at, is_air, all, pegs, spin)
     }
   }
 
@@ -144,23 +157,23 @@ pub fn Layer.zone_at(self, at: Point) -> Zone {
 }
 
 fn open_air(all: [Bead], pegs: [Bead], spin: F64) -> List<Bool> {
-  claim is_only_air(result, all, pegs)
+  claim is_only_air(result, all, pegs, spin)
 
   var covered = List.filled(cells.cell_count(), 0)
   add_cover(edit covered, all)
   add_cover(edit covered, pegs)
 
   most = (air_density(spin) * nine_cells_cover).ceil().to_int_clamped()
-  prove most <= 1100
+  prove most <= most_area(spin)
   is_air =
     List.filled_by(covered.size, cell => is_interior[cell] and cover_around(cell, covered) < most)
 
   prove every cell, is_in in is_air {
     if is_in {
-      is_interior[cell] and is_open_air(cells.center_of(cell), all, pegs)
+      is_interior[cell] and is_open_air(cells.center_of(cell), all, pegs, spin)
     }
   } by {
-    sparse_cell_is_air(cell, covered, all, pegs)
+    sparse_cell_is_air(cell, covered, all, pegs, spin)
   }
 
   is_air

@@ -17,10 +17,10 @@ spec fn is_off_margin(cell: Int) -> Bool {
   0 <= cell and 13 <= cell % 117 < 104 and 13 <= cell / 117 < 104
 }
 
-spec fn is_only_air(is_air: [Bool], all: [Bead], pegs: [Bead]) -> Bool {
+spec fn is_only_air(is_air: [Bool], all: [Bead], pegs: [Bead], spin: F64) -> Bool {
   is_air.size == 117 * 117 and every cell, is_in in is_air {
     if is_in {
-      is_interior[cell] and is_open_air(cells.center_of(cell), all, pegs)
+      is_interior[cell] and is_open_air(cells.center_of(cell), all, pegs, spin)
     }
   }
 }
@@ -111,14 +111,24 @@ spec fn block_total(covered: [Int], cell: Int) -> Int {
     + covered[cell + 118]
 }
 
-proof fn sparse_cell_is_air(cell: Int, covered: [Int], all: [Bead], pegs: [Bead]) {
+proof fn center_is_on_lattice(cell: Int) {
+  require is_off_margin(cell)
+
+  claim is_on_lattice(cells.center_of(cell))
+
+  prove cells.center_of(cell).x == (F64(cell % 117 - 13) + 0.5) * 3.3 - 150.0
+  prove cells.center_of(cell).y == (F64(cell / 117 - 13) + 0.5) * 3.3 - 150.0
+}
+
+proof fn sparse_cell_is_air(cell: Int, covered: [Int], all: [Bead], pegs: [Bead], spin: F64) {
   require covered.size == 117 * 117, 0 <= cell < covered.size, is_interior[cell]
   require every other, cover in covered { cover == cover_in(other, all) + cover_in(other, pegs) }
-  require block_total(covered, cell) < 1100
+  require block_total(covered, cell) < most_area(spin)
 
-  claim is_open_air(cells.center_of(cell), all, pegs)
+  claim is_open_air(cells.center_of(cell), all, pegs, spin)
 
   interior_is_clear_of_wall(cell)
+  center_is_on_lattice(cell)
   block_covers_square(cell, all)
   block_covers_square(cell, pegs)
 }
@@ -194,21 +204,21 @@ proof fn offset_is_unambiguous(across: Int, down: Int) {
     == halves(across) * halves(across) + halves(down) * halves(down)
 }
 
-proof fn cause_is_enough(at: Point, is_air: [Bool], all: [Bead], pegs: [Bead]) {
+proof fn cause_is_enough(at: Point, is_air: [Bool], all: [Bead], pegs: [Bead], spin: F64) {
   require is_inside(at), every bead in all { is_inside(bead.at) }
-  require is_only_air(is_air, all, pegs), has_cause(cells.cell_of(at), is_air, all)
+  require is_only_air(is_air, all, pegs, spin), has_cause(cells.cell_of(at), is_air, all)
 
-  claim may_slide(at, all, pegs)
+  claim may_slide(at, all, pegs, spin)
 
   cell = cells.cell_of(at)
   brushes_are_short()
   if is_air.get(cell) == true {
-    air_is_near(at, cell, is_air, all, pegs)
+    air_is_near(at, cell, is_air, all, pegs, spin)
   } else if within_layer.first_where(offset => is_air.get(cell - offset) == true) is some(offset) {
-    air_is_near(at, cell - offset, is_air, all, pegs)
+    air_is_near(at, cell - offset, is_air, all, pegs, spin)
   } else if within_locking_depth.first_where(offset => is_air.get(cell + offset) == true)
       is some(offset) {
-    air_is_near(at, cell + offset, is_air, all, pegs)
+    air_is_near(at, cell + offset, is_air, all, pegs, spin)
     prove every bead in all {
       if cells.cell_of(bead.at) == cell { is_beside(bead.at, at, 3.4) }
     } by {
@@ -217,15 +227,15 @@ proof fn cause_is_enough(at: Point, is_air: [Bool], all: [Bead], pegs: [Bead]) {
   }
 }
 
-proof fn air_is_near(at: Point, cell: Int, is_air: [Bool], all: [Bead], pegs: [Bead]) {
-  require is_inside(at), is_only_air(is_air, all, pegs), is_air.get(cell) == true
+proof fn air_is_near(at: Point, cell: Int, is_air: [Bool], all: [Bead], pegs: [Bead], spin: F64) {
+  require is_inside(at), is_only_air(is_air, all, pegs, spin), is_air.get(cell) == true
 
   spec span = span_of(cell - cells.cell_of(at))
-  claim if span <= 285 { is_near_air(at, 28.0, all, pegs) }
-  claim if span <= 674 { is_near_air(at, 43.0, all, pegs) }
+  claim if span <= 285 { is_near_air(at, 28.0, all, pegs, spin) }
+  claim if span <= 674 { is_near_air(at, 43.0, all, pegs, spin) }
 
   interior_is_clear_of_wall(cell)
-  prove is_open_air(cells.center_of(cell), all, pegs)
+  prove is_open_air(cells.center_of(cell), all, pegs, spin)
   if span <= 285 { span_bounds_distance(at, cell, 285) }
   if span <= 674 { span_bounds_distance(at, cell, 674) }
 }
