@@ -1,7 +1,7 @@
 // The page's way in to the rules. It runs as Wasm, which is three times as fast as JavaScript here.
 import random { Rng }
 import shading { Vec2 }
-import ./rules/barrier { Barrier, no_paddles }
+import ./rules/barrier { Barrier, goes_through, is_under, no_paddles }
 import ./rules/beads { Bead, BeadSize, Point, direction, wall_radius }
 import ./rules/drum { Drum }
 import ./rules/filling { Recipe }
@@ -74,7 +74,20 @@ export fn Engine.pour(edit self, size: BeadSize, at: Point) {
 
 export fn Engine.fit(edit self, wanted: [Paddle]) { @barrier = Barrier(wanted) }
 
-export fn Engine.step(edit self, spin: F64) { @drum.turn(spin, @barrier) }
+export fn Engine.step(edit self, spin: F64) {
+  spec before = old @drum.beads
+
+  // The paddles that the beads can't enter are the ones that were fitted.
+  claim every i, bead in @drum.beads {
+    identical(bead.at, before[i].at) or not goes_through(before[i].at, bead.at, @barrier.fitted)
+  }
+
+  claim every i, bead in @drum.beads {
+    if is_under(bead.at, @barrier.pegs) { is_under(before[i].at, @barrier.pegs) }
+  }
+
+  @drum.turn(spin, @barrier)
+}
 
 export fn Engine.angle(self) -> F64 { @drum.angle }
 

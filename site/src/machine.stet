@@ -55,6 +55,7 @@ pub fn Machine.load(edit self, batch: Batch) {
 
 pub fn Machine.fit(edit self, wanted: List<Paddle>) {
   claim identical(@engine.drum, old @engine.drum)
+  claim @fitted == wanted or identical(@fitted, wanted)
 
   if wanted == @fitted { return }
   @fitted = wanted
@@ -69,7 +70,15 @@ pub fn Machine.dye(edit self, times: Int) {
   if replace(edit @times_dyed, times) != times { @engine.dye() }
 }
 
-pub fn Machine.pour(edit self, size: BeadSize, at: Point) { @engine.pour(size, at) }
+pub fn Machine.pour(edit self, size: BeadSize, at: Point) {
+  spec before = old @engine.drum.beads
+
+  // The beads that were there are left alone.
+  claim @engine.drum.beads.size >= before.size
+    and identical(@engine.drum.beads[..before.size], before)
+
+  @engine.pour(size, at)
+}
 
 pub fn Machine.angle(self) -> F64 { @engine.angle() }
 
