@@ -115,8 +115,6 @@ pub fn Barrier.covers(self, at: Point) -> Bool {
   if @pegs.is_empty() { return false }
   block = block_around(at)
   for row in block.top..block.bottom {
-    invariant is_bare_in(at, Block { ..block, bottom: row }, @pegs, @numbers)
-
     for column in block.left..block.right {
       if @numbers[row * cells.side + column].any(i => is_on_peg(at, @pegs[i])) { return true }
     }

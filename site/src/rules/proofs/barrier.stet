@@ -104,22 +104,12 @@ proof fn covering_peg_is_near(at: Point, peg: Bead) {
 
   beads.inside_is_bounded(at)
   short_has_short_sides(peg.at - at)
-  close_is_between(at.x, peg.at.x)
-  close_is_between(at.y, peg.at.y)
 }
 
 proof fn short_has_short_sides(apart: Point) {
   require apart.length_squared() < 2.2 * 2.2
 
   claim apart.x.abs() <= 2.5 and apart.y.abs() <= 2.5
-}
-
-proof fn close_is_between(a: F64, b: F64) {
-  require a.abs() <= 150.001, (b - a).abs() <= 2.5
-
-  claim a - 3.0 <= b <= a + 3.0
-
-  prove b.abs() <= 160.0
 }
 
 proof fn numbered_peg_is_tried(at: Point, i: Int, pegs: [Bead], numbers: [List<Size>]) {

@@ -115,9 +115,6 @@ proof fn center_is_on_lattice(cell: Int) {
   require is_off_margin(cell)
 
   claim is_on_lattice(cells.center_of(cell))
-
-  prove cells.center_of(cell).x == (F64(cell % 117 - 13) + 0.5) * 3.3 - 150.0
-  prove cells.center_of(cell).y == (F64(cell / 117 - 13) + 0.5) * 3.3 - 150.0
 }
 
 proof fn sparse_cell_is_air(cell: Int, covered: [Int], all: [Bead], pegs: [Bead], spin: F64) {
