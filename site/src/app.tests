@@ -5,9 +5,9 @@ import ./rules/beads { direction, point }
 import ./rules/filling { Recipe }
 import ./rules/mixing
 import ./viewer {
-  bars_near, census, color_at, colors_near, fitted_count, is_blue, is_dark, is_gold, is_green,
-  is_red, is_silver, is_turning, on_gauge, open_drum, pixel_of, point_at, run_for, shown_score,
-  tap_at,
+  bars_near, bead_counts, census, color_at, colors_near, draw_spokes, fitted_count, is_blue,
+  is_dark, is_gold, is_green, is_red, is_silver, is_turning, on_gauge, open_drum, pixel_of,
+  point_at, run_for, shown_score, tap_at,
 }
 
 with test_tabs
@@ -202,6 +202,23 @@ test "scoops carry beads to the top of the drum, whether they're fitted before a
   run_for(tab, 3s)
   high_up = List.filled_by(60, k => color_at(tab, direction(-2.7 + F64(k) * 0.022) * 115.0))
   expect high_up.count(color => is_gold(color) or is_blue(color)) >= 5
+}
+
+test "a refill leaves out the beads that 24 spokes would hide" {
+  set_time_limit(12m)
+  tab = open_drum()
+  tab.click("Pause")
+  draw_spokes(tab)
+  run_for(tab, 250ms)
+  expect tab.is_visible("24 fitted") and census(tab) == "5,011 small, 1,265 large"
+
+  tab.click("Refill blended")
+  wait(20ms)
+  (small, large) = bead_counts(tab)
+  expect 4750 <= small + large <= 5050
+
+  // A large bead has the area of 4.84 small ones.
+  expect 0.42 <= F64(small) / (F64(small) + 4.84 * F64(large)) <= 0.48
 }
 
 test "the oldest paddles make room for new ones" {

@@ -52,6 +52,12 @@ pub fn bars_near(tab: BrowserTab, angle: F64) -> List<TestColor> {
 
 pub fn census(tab: BrowserTab) -> Text { tab.texts(css(".census"))[0] }
 
+// How many small beads the panel counts, and how many large.
+pub fn bead_counts(tab: BrowserTab) -> (Int, Int) {
+  numbers = census(tab).replace(",", "").words().list().filter_map(word => word.to_int())
+  (numbers[0], numbers[1])
+}
+
 pub fn fitted_count(tab: BrowserTab) -> Text { tab.texts(css(".fitted"))[0] }
 
 pub fn is_turning(tab: BrowserTab) -> Bool {
@@ -70,6 +76,17 @@ pub fn tap_at(tab: BrowserTab, at: Point) {
   point_at(tab, at)
   tab.pointer_down()
   tab.pointer_up()
+}
+
+// Draws 24 evenly spaced paddles from the wall to the axle.
+pub fn draw_spokes(tab: BrowserTab) {
+  tab.type("Copies", "8")
+  for k in 0..3 {
+    point_at(tab, direction(F64(k) * tau / 24.0) * 140.0)
+    tab.pointer_down()
+    point_at(tab, point(0.0, 0.0))
+    tab.pointer_up()
+  }
 }
 
 pub fn is_gold(color: TestColor) -> Bool { Int(color.r) > Int(color.b) + 40 and color.g > color.b }
