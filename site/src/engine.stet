@@ -68,6 +68,13 @@ fn dye_for(bead: Bead, angle: F64) -> F32 {
 }
 
 export fn Engine.pour(edit self, size: BeadSize, at: Point) {
+  spec before = old @drum.beads
+
+  // The beads that were there are left alone, and no new one is under a paddle.
+  claim @drum.beads.size >= before.size and identical(@drum.beads[..before.size], before)
+  claim every i in before.size..@drum.beads.size { not is_under(@drum.beads[i].at, @barrier.pegs) }
+  claim identical(@barrier, old @barrier)
+
   spout.pour(edit @drum, size, at, @barrier.pegs, edit @rng)
   for bead in @drum.beads[@dyes.size..] { @dyes.push(dye_for(bead, @drum.angle)) }
 }

@@ -5,6 +5,7 @@ import ./engine { Engine, Report, is_report_on, is_snapshot_of }
 import ./panel/hopper { Batch }
 import ./picture/ring { Ring }
 import ./picture/scene { Choices }
+import ./rules/barrier { is_under }
 import ./rules/beads { BeadSize, Point }
 import ./rules/flow { step_seconds }
 import ./rules/logbook { Logbook }
@@ -19,6 +20,7 @@ pub type Machine {
   engine: Engine,
   batch: Batch,
   fitted: List<Paddle> = [],
+  has_paddles_of_refill: ProofOnly<Bool> = proof_only(true),
   times_dyed: Int = 0,
   ring: Ring = Ring(),
   spin: F64 = 0.0,
@@ -29,9 +31,13 @@ pub type Machine {
 }
   // The beads meet the paddles that were last fitted, even after a refill.
   claim identical(@engine.barrier.fitted, @fitted)
+  // From a refill until the paddles change, no bead's center is under one.
+  claim if @has_paddles_of_refill {
+    every bead in @engine.drum.beads { not is_under(bead.at, @engine.barrier.pegs) }
+  }
 
 pub fn Machine.new(batch: Batch) -> Machine {
-  claim is_report_on(result.report, result.engine.drum)
+  claim is_report_on(result.report, result.engine.drum) and result.has_paddles_of_refill
 
   filled = Engine(batch.recipe, batch.seed)
   Machine { report: filled.report(), engine: filled, batch }
@@ -42,13 +48,14 @@ pub fn Machine.load(edit self, batch: Batch) {
   claim if batch == old @batch {
     identical(self, old self)
   } else {
-    is_report_on(@report, @engine.drum)
+    is_report_on(@report, @engine.drum) and @has_paddles_of_refill
   }
 
   if batch == @batch { return }
   @batch = batch
   @engine = Engine(batch.recipe, batch.seed)
   @engine.fit(@fitted)
+  @has_paddles_of_refill = proof_only(true)
   @report = @engine.report()
   (@book, @turns_since_report) = (Logbook(), 0.0)
 }
@@ -56,9 +63,11 @@ pub fn Machine.load(edit self, batch: Batch) {
 pub fn Machine.fit(edit self, wanted: List<Paddle>) {
   claim identical(@engine.drum, old @engine.drum)
   claim @fitted == wanted or identical(@fitted, wanted)
+  claim if wanted == old @fitted { identical(self, old self) }
 
   if wanted == @fitted { return }
   @fitted = wanted
+  @has_paddles_of_refill = proof_only(false)
   @engine.fit(wanted)
 }
 

@@ -1,8 +1,10 @@
 // Pours new beads into the drum.
 import math { pi, tau }
 import random { Rng }
+import ./barrier { is_under }
 import ./beads { Bead, BeadSize, Point, direction, wall_radius }
 import ./drum { Drum }
+import ./paddles { peg_size }
 
 const spout_radius = 10.0
 const pouring_speed = 150.0
@@ -22,6 +24,11 @@ pub fn pour(edit into: Drum, size: BeadSize, at: Point, pegs: [Bead], edit rng: 
   // The beads that were there are left alone, and the new ones have the chosen size.
   claim into.beads.size >= before.size and identical(into.beads[..before.size], before)
   claim every i in before.size..into.beads.size { into.beads[i].size == size }
+
+  // None is poured under a paddle.
+  claim if every peg in pegs { peg.size == peg_size } {
+    every i in before.size..into.beads.size { not is_under(into.beads[i].at, pegs) }
+  }
 
   if into.beads.sum(bead => bead.size.area()) >= most_area { return }
 
