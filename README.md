@@ -3,7 +3,7 @@
 A drum of large and small beads turns in the browser, drawn by WebGPU. The beads ride up as a solid mass and slide down in a thin layer, where the small ones drop through the gaps. A core of small beads forms in half a minute, and opens into petals over the next minute or two.
 
 - **Watch the ring.** Its outer arc is the mixing score. The bars inside it turn with the drum, and score the wedge beside them.
-- **Draw paddles** by tapping or dragging in the drum, and try to hold the score at 75% or more. Each stroke is joined to the wall and copied around it. Time stands still while you draw. A paddle ends at 1.2 times the drum's width. The drum holds 24, and after that the oldest make room. Undo takes back any change to the paddles.
+- **Draw paddles** by tapping or dragging in the drum, and try to hold the score at 75% or more. Each stroke is joined to the wall and copied around it. Time stands still while you draw. A paddle ends at 1.2 times the drum's width. The drum holds 24, and after that the oldest make room. Undo takes back any change to the paddles. They aren't kept after a reload.
 - **Use the keyboard** by tabbing to the drum. Arrows move the hand, Enter or Space puts it down or lifts it, and Escape drops a stroke.
 - **Choose the beads.** Set the fill and the share of small ones, which refills the drum, or pour in more by hand until it has about as much as Fill 85% gives.
 - **Choose the speed,** or reverse, pause or hurry the drum.
@@ -19,12 +19,12 @@ It needs a browser that has WebGPU.
 ## Open questions for the owner
 
 1. **Should a nearly full drum be allowed to jam?** A tumbled bed swells, and paddles can then take the last of its air. With no air there's no layer, so the beads ride round as one mass. The page doesn't say so, and those turns count toward "Held at 75%". It's been seen at Fill 85%: with Fins or Scoops at Small 10%, with 8 short paddles at Small 30%, and with 24 at Small 45%. It may happen a little lower. Clearing the paddles often frees it, and a refill always does. A cure would need a lower top to Fill, or a layer that isn't always near open air.
-2. **What should become of the beads that a paddle is laid over?** Today they stay, hidden under it, until they next come loose. In a pocket that's sealed full they never do. So 24 paddles from the wall to the axle hide a fifth of the opening beads. The other ways are to take those beads out, or to move them to the surface.
-3. **Should drawn paddles outlast a reload?** Today nothing is saved.
 
 ## The rules that it keeps
 
 **Turning never loses or duplicates a bead.** It's proved that a step leaves as many beads of each size as there were, and changes no bead's size. It's also proved that every bead's center is inside the wall. That holds because the drum checks each move on every step, and refuses one that would end outside. Pouring is proved to leave the other beads as they were, and so is fitting paddles. That a new fill fits inside the wall is only tested.
+
+**A refill goes around the paddles.** It leaves out each bead whose center would be under a paddle, and lays the others where a bare drum would have them. That goes for both buttons, both sliders and the experiments, each of which is filled around its own paddles. Taking paddles away adds no beads. A paddle that's laid over a bed leaves its beads where they are, hidden until they come loose, so that trying one and undoing it costs none. A refill is the way to a clean start. It's proved that a refill leaves out just those beads, and that from then until the paddles change, no bead's center is under one, however the drum is turned or poured into. That each control asks for a refill with the right paddles is only tested.
 
 **The picture shows every bead once.** It's proved that the scene is given each bead exactly once, with its own place, size and speed. Drawing them is only tested, by looking in the picture for each bead of a small fill.
 

@@ -4,6 +4,7 @@ import test_tabs { TestColor, css, open_tab, wait }
 import ./rules/beads { direction, point }
 import ./rules/filling { Recipe }
 import ./rules/mixing
+import ./rules/paddles { Paddle }
 import ./viewer {
   bars_near, bead_counts, census, color_at, colors_near, draw_spokes, fitted_count, is_blue,
   is_dark, is_gold, is_green, is_red, is_silver, is_turning, on_gauge, open_drum, pixel_of,
@@ -221,6 +222,98 @@ test "a refill leaves out the beads that 24 spokes would hide" {
   expect 0.42 <= F64(small) / (F64(small) + 4.84 * F64(large)) <= 0.48
 }
 
+// No frame is drawn between the clicks, so it's their order that has to count.
+test "a refill goes around the paddles of that moment, and clearing them adds no beads" {
+  set_time_limit(12m)
+  tab = open_drum()
+  for button in ["Fins", "Refill blended", "Clear"] { tab.click(button) }
+  wait(20ms)
+  (small, large) = bead_counts(tab)
+  expect 6020 <= small + large <= 6170
+  run_for(tab, 250ms)
+  expect bead_counts(tab) == (small, large)
+
+  for button in ["Refill blended", "Fins"] { tab.click(button) }
+  run_for(tab, 250ms)
+  expect census(tab) == "5,011 small, 1,265 large"
+}
+
+// The counts for a recipe, less the beads whose centers are within 2.2 of a peg's.
+fn counts_around(fitted: [Paddle], recipe: Recipe, seed: Int) -> (Int, Int) {
+  pegs = paddles.pegs_of(fitted)
+  kept =
+    filling.fill(recipe, seed).filter(bead => pegs.all(peg => (peg.at - bead.at).length() >= 2.2))
+  (kept.count(bead => bead.size == :small), kept.count(bead => bead.size == :large))
+}
+
+test "the sliders and Refill in layers go around the paddles, and an experiment around its own" {
+  set_time_limit(12m)
+  tab = open_drum()
+  tab.click("Fins")
+  tab.type("Fill", "40")
+  tab.press("enter")
+  wait(20ms)
+  expect bead_counts(tab) == counts_around(paddles.fins(), Recipe { fill: 40, small: 45 }, 2)
+
+  tab.type("Small beads' share", "50")
+  tab.press("enter")
+  wait(20ms)
+  expect bead_counts(tab) == counts_around(paddles.fins(), Recipe { fill: 40, small: 50 }, 3)
+
+  tab.click("Refill in layers")
+  wait(20ms)
+  layered = Recipe { fill: 40, small: 50, is_layered: true }
+  expect bead_counts(tab) == counts_around(paddles.fins(), layered, 4)
+
+  tab.click("Mill")
+  wait(20ms)
+  mill = Recipe { fill: 35, small: 45, is_layered: true }
+  expect bead_counts(tab) == counts_around(paddles.scoops(), mill, 5)
+}
+
+test "a refill that's all under paddles leaves an empty drum, which goes on turning" {
+  set_time_limit(12m)
+  tab = open_drum()
+  tab.set_gpu_drawing(false)
+  tab.click("Pause")
+  tab.click("Refill blended")
+  wait(20ms)
+
+  // Level strokes, side by side, cover the bottom of the drum as it's tilted for a refill.
+  tab.type("Copies", "1")
+  for k in 0..20 {
+    y = 149.0 - F64(k) * 3.0
+    x = (150.0 * 150.0 - y * y).sqrt()
+    point_at(tab, point(-x, y).rotate(direction(0.25)))
+    tab.pointer_down()
+    point_at(tab, point(x, y).rotate(direction(0.25)))
+    tab.pointer_up()
+  }
+
+  tab.type("Fill", "10")
+  tab.type("Speed", "15")
+  tab.click("Pause")
+  run_for(tab, 2s)
+  expect census(tab) == "0 small, 0 large" and tab.is_visible("0.5 turns")
+  expect tab.texts(css(".score")) == ["Nothing to mix"]
+}
+
+test "trying Scoops and undoing them costs no bead, and moves none" {
+  set_time_limit(12m)
+  tab = open_drum()
+  tab.click("Pause")
+  run_for(tab, 250ms)
+  near_wall = List.filled_by(150, k => direction(F64(k) * 0.02) * 135.0)
+  before = (near_wall.map(at => color_at(tab, at)), census(tab), shown_score(tab))
+  tab.click("Scoops")
+  run_for(tab, 250ms)
+  expect near_wall.map(at => color_at(tab, at)) != before.0
+
+  tab.click("Undo")
+  run_for(tab, 250ms)
+  expect (near_wall.map(at => color_at(tab, at)), census(tab), shown_score(tab)) == before
+}
+
 test "the oldest paddles make room for new ones" {
   set_time_limit(2m)
   tab = open_tab("/")
@@ -351,7 +444,7 @@ test "an experiment sets the beads, the speed and the paddles" {
   tab = open_drum()
   tab.click("Mill")
   wait(20ms)
-  expect census(tab) == "3,189 small, 805 large" and shown_score(tab) < 10
+  expect census(tab) == "3,098 small, 773 large" and shown_score(tab) < 10
   expect tab.is_visible("4.0 rpm") and tab.is_visible("5 fitted") and tab.value("Fill") == "35"
 
   tab.click("Petals")

@@ -1,8 +1,8 @@
 // The page's way in to the rules. It runs as Wasm, which is three times as fast as JavaScript here.
 import random { Rng }
 import shading { Vec2 }
-import ./rules/barrier { Barrier, goes_through, is_under, no_paddles }
-import ./rules/beads { Bead, BeadSize, Point, direction, wall_radius }
+import ./rules/barrier { Barrier, goes_through, is_under }
+import ./rules/beads { Bead, BeadSize, Point, direction, is_inside, wall_radius }
 import ./rules/drum { Drum }
 import ./rules/filling { Recipe }
 import ./rules/mixing { Reading }
@@ -42,14 +42,30 @@ pub spec fn is_report_on(report: Report, measured: Drum) -> Bool {
 pub unique type Engine {
   pub readonly drum: Drum,
   rng: Rng,
-  pub readonly barrier: Barrier = no_paddles,
+  pub readonly barrier: Barrier,
   dyes: List<F32> = [],
 }
   claim @dyes.size == @drum.beads.size
 
-export fn Engine.new(recipe: Recipe, seed: Int) -> Engine {
-  filled = Drum(filling.fill(recipe, seed), angle: starting_angle)
-  Engine { dyes: dyes_for(filled), drum: filled, rng: random.new(seed) }
+export fn Engine.new(recipe: Recipe, seed: Int, fitted: [Paddle]) -> Engine {
+  claim identical(result.barrier.fitted, fitted)
+
+  // The beads that the paddles would hide are left out, and the others lie as the recipe has them.
+  claim identical(
+    result.drum.beads,
+    filling.fill(recipe, seed)
+      .filter(bead => is_inside(bead.at) and not is_under(bead.at, result.barrier.pegs)),
+  )
+
+  met = Barrier(fitted)
+  laid = filling.fill(recipe, seed).filter(bead => is_inside(bead.at) and not met.covers(bead.at))
+  proof filter_same(
+    filling.fill(recipe, seed),
+    bead => is_inside(bead.at) and not met.covers(bead.at),
+    bead => is_inside(bead.at) and not is_under(bead.at, met.pegs),
+  )
+  filled = Drum(laid, angle: starting_angle)
+  Engine { dyes: dyes_for(filled), drum: filled, rng: random.new(seed), barrier: met }
 }
 
 export fn Engine.dye(edit self) {

@@ -2,7 +2,7 @@ import ./rules/beads { point }
 
 test "a drum that's dyed at every step runs exactly as one that never is" {
   recipe = Recipe { fill: 10, small: 30 }
-  var plain = Engine(recipe, 1), dyed = Engine(recipe, 1)
+  var plain = Engine(recipe, 1, []), dyed = Engine(recipe, 1, [])
   for _ in 0..20 {
     dyed.dye()
     dyed.pour(:small, point(0.0, -80.0))
@@ -16,7 +16,7 @@ test "a drum that's dyed at every step runs exactly as one that never is" {
 }
 
 test "a bead keeps its dye and its tone while the drum turns and more are poured" {
-  var running = Engine(Recipe { fill: 10, small: 30 }, 1)
+  var running = Engine(Recipe { fill: 10, small: 30 }, 1, [])
   before = running.snapshot().beads.map(bead => (bead.dye, bead.tone))
   for _ in 0..20 {
     running.pour(:large, point(0.0, -80.0))

@@ -19,7 +19,7 @@ const spin_change = 0.03
 pub type Machine {
   engine: Engine,
   batch: Batch,
-  fitted: List<Paddle> = [],
+  fitted: List<Paddle>,
   has_paddles_of_refill: ProofOnly<Bool> = proof_only(true),
   times_dyed: Int = 0,
   ring: Ring = Ring(),
@@ -39,22 +39,23 @@ pub type Machine {
 pub fn Machine.new(batch: Batch) -> Machine {
   claim is_report_on(result.report, result.engine.drum) and result.has_paddles_of_refill
 
-  filled = Engine(batch.recipe, batch.seed)
-  Machine { report: filled.report(), engine: filled, batch }
+  filled = Engine(batch.recipe, batch.seed, batch.paddles)
+  Machine { report: filled.report(), engine: filled, fitted: batch.paddles, batch }
 }
 
-// Refills the drum, unless this is the batch that it has already.
+// Fits the batch's paddles and refills the drum, unless this is the batch that it has already.
 pub fn Machine.load(edit self, batch: Batch) {
   claim if batch == old @batch {
     identical(self, old self)
   } else {
-    is_report_on(@report, @engine.drum) and @has_paddles_of_refill
+    is_report_on(@report, @engine.drum)
+      and identical(@fitted, batch.paddles)
+      and @has_paddles_of_refill
   }
 
   if batch == @batch { return }
-  @batch = batch
-  @engine = Engine(batch.recipe, batch.seed)
-  @engine.fit(@fitted)
+  (@batch, @fitted) = (batch, batch.paddles)
+  @engine = Engine(batch.recipe, batch.seed, batch.paddles)
   @has_paddles_of_refill = proof_only(true)
   @report = @engine.report()
   (@book, @turns_since_report) = (Logbook(), 0.0)

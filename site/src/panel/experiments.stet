@@ -23,9 +23,11 @@ table hint(experiment: Experiment) -> Str {
 
 fn start(experiment: Experiment) {
   is_mill = experiment == :mill
+
+  // The paddles go in first, since the beads are laid around them.
+  workshop.fit_only(if is_mill { paddles.scoops() } else { [] })
   hopper.fill_with(Recipe { fill: experiment.fill, small: experiment.small, is_layered: is_mill })
   motor.run_at(experiment.notch)
-  workshop.fit_only(if is_mill { paddles.scoops() } else { [] })
 }
 
 pub view Controls() {

@@ -2,9 +2,12 @@
 import icons { Icon }
 import ../engine { Census }
 import ../rules/filling { FillPercent, Recipe, SharePercent }
+import ../rules/paddles { Paddle }
+import ./workshop
 
-// Each batch has a new seed, so the same recipe is shuffled differently each time.
-pub data Batch { recipe: Recipe, seed: Int }
+// Each batch has a new seed, so the same recipe is shuffled differently each time. It's laid around
+// the `paddles` that were fitted when it was asked for, even if they change before the next frame.
+pub data Batch { recipe: Recipe, seed: Int, paddles: List<Paddle> = [] }
 
 var fill: FillPercent = 55
 var small: SharePercent = 45
@@ -15,6 +18,7 @@ fn refill(is_layered: Bool = false) {
   @batch = Batch {
     recipe: Recipe { fill: @fill, small: @small, is_layered },
     seed: @batch.seed + 1,
+    paddles: workshop.fitted,
   }
 }
 

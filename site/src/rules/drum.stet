@@ -11,7 +11,7 @@ pub type Drum { pub readonly beads: List<Bead>, pub readonly angle: F64 }
   claim every bead in @beads { is_inside(bead.at) }
 
 pub fn Drum.new(offered: [Bead], angle: F64 = 0.0) -> Drum {
-  claim if offered.all(bead => is_inside(bead.at)) { result.beads.size == offered.size }
+  claim if offered.all(bead => is_inside(bead.at)) { identical(result.beads, offered) }
 
   Drum { beads: offered.filter(bead => is_inside(bead.at)), angle }
 }
