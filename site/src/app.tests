@@ -1,14 +1,14 @@
 import math { tau }
 import random
-import test_tabs { TestColor, css, open_tab, wait }
+import test_tabs { TestColor, css, open_tab, role, wait }
 import ./rules/beads { direction, point }
 import ./rules/filling { Recipe }
 import ./rules/mixing
 import ./rules/paddles { Paddle }
 import ./viewer {
-  bars_near, bead_counts, census, color_at, colors_near, draw_spokes, fitted_count, is_blue,
-  is_dark, is_gold, is_green, is_red, is_silver, is_turning, on_gauge, open_drum, pixel_of,
-  point_at, run_for, shown_score, tap_at,
+  bars_near, bead_counts, census, color_at, colors_near, draw_spokes, fitted_count, held_line,
+  is_blue, is_dark, is_gold, is_green, is_red, is_silver, is_turning, on_gauge, open_drum, pixel_of,
+  point_at, run_for, shown_score, tap_at, total_turns,
 }
 
 with test_tabs
@@ -437,6 +437,39 @@ test "the chart follows the turns and the score, and a refill starts it over" {
   run_for(tab, 600ms)
   expect tab.is_visible("0.1 turns")
   expect tab.is_visible("Held at 75% or more for 0.0 turns. Best: 0.0.")
+}
+
+const jam_notice = "The beads have no room to slide. Lower the Fill, or use fewer paddles."
+
+test "a jammed drum says so, and earns no turns until it's refilled" {
+  set_time_limit(20m)
+  tab = open_drum()
+  tab.type("Fill", "85")
+  tab.type("Small beads' share", "10")
+  tab.click("Fins")
+  tab.type("Speed", "15")
+  run_for(tab, 30s)
+  expect tab.texts(css(".score span")) == ["Jammed"] and tab.texts(role(:alert)) == [jam_notice]
+
+  (turns, held) = (total_turns(tab), held_line(tab))
+  expect held != "Held at 75% or more for 0.0 turns. Best: 0.0."
+  run_for(tab, 29_960ms)
+  expect total_turns(tab).is_near(turns + 10.0, 0.01) and held_line(tab) == held
+  expect census(tab) == "1,721 small, 3,200 large" and shown_score(tab) >= 75
+
+  tab.click("Pause")
+  run_for(tab, 1500ms)
+  expect tab.is_visible("Jammed") and tab.is_visible(jam_notice)
+
+  tab.type("Fill", "55")
+  tab.press("enter")
+  wait(20ms)
+  expect tab.texts(css(".score span")) == ["Blended"] and not tab.is_visible(jam_notice)
+  expect held_line(tab) == "Held at 75% or more for 0.0 turns. Best: 0.0."
+
+  tab.click("Pause")
+  run_for(tab, 1600ms)
+  expect held_line(tab) == "Held at 75% or more for 0.5 turns. Best: 0.5."
 }
 
 test "an experiment sets the beads, the speed and the paddles" {

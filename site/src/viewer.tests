@@ -40,6 +40,13 @@ pub fn shown_score(tab: BrowserTab) -> Int {
   tab.texts(css(".score strong"))[0].cut('%').0.to_int() else panic("there's no score")
 }
 
+pub fn total_turns(tab: BrowserTab) -> F64 {
+  shown = tab.texts(css("section:has(.chart) header span"))[0]
+  shown.cut(' ').0.to_float() else panic("there's no total")
+}
+
+pub fn held_line(tab: BrowserTab) -> Text { tab.texts(css(".chart + p"))[0] }
+
 // The gauge runs clockwise over 0.86 of a turn, and has its middle at the top.
 pub fn on_gauge(percent: Int) -> Point {
   direction((F64(percent - 50) * 0.0086 - 0.25) * tau) * 179.0
