@@ -1,5 +1,9 @@
+import random
+import ./rules/barrier { Barrier }
 import ./rules/beads { point }
+import ./rules/drum { Drum }
 import ./rules/filling { Recipe }
+import ./rules/layer
 import ./rules/paddles
 
 const opening = Recipe { fill: 55, small: 45 }
@@ -34,4 +38,78 @@ test "a minute after a refill, 24 spokes still hide no bead" {
   var running = Machine(Batch { recipe: opening, seed: 2, paddles: spokes() })
   for _ in 0..3600 { running.beat(1, spin_of(10.0)) }
   expect not running.engine.drum.beads.any(bead => is_hidden(bead.at, spokes()))
+}
+
+// Level paddles, side by side, that take up all the air over a new bed at Fill 85%.
+fn lid() -> List<Paddle> {
+  List.filled_by(24, k => {
+    y = F64(k) * 3.0 - 149.0
+    x = (150.0 * 150.0 - y * y).sqrt()
+    var slat = Paddle(point(-x, y))
+    slat.extend_to(point(x, y))
+    slat
+  })
+}
+
+// A slow model of the jam and the logbook. It turns a drum of its own, and counts the layer itself.
+type Model {
+  drum: Drum,
+  spin: F64 = 0.0,
+  stuck_steps: Int = 0,
+  is_jammed: Bool = false,
+  unscored: F64 = 0.0,
+  held: F64 = 0.0,
+  best: F64 = 0.0,
+}
+
+fn Model.is_stuck(self, met: Barrier) -> Bool {
+  zones = layer.find(@drum.beads, met, @spin)
+  @drum.beads.count(bead => zones.zone_at(bead.at) == :sliding) * 100 < @drum.beads.size
+}
+
+fn Model.step(edit self, wanted_spin: F64, met: Barrier) {
+  @spin += (wanted_spin - @spin).clamp(-0.03, 0.03)
+  @stuck_steps = if @is_stuck(met) { @stuck_steps + 1 } else { 0 }
+  @is_jammed = @is_jammed or @stuck_steps == 60
+  @unscored = if @is_jammed { 0.0 } else { @unscored + @spin.abs() / 60.0 / tau }
+  @drum.turn(@spin, met)
+}
+
+fn Model.take_score(edit self, score: Int, is_paused: Bool, met: Barrier) {
+  if not is_paused {
+    @held = if score >= 75 { @held + @unscored } else { 0.0 }
+    (@best, @unscored) = (max(@best, @held), 0.0)
+  }
+
+  if @is_jammed and not @is_stuck(met) { (@is_jammed, @stuck_steps) = (false, 0) }
+}
+
+// The lid jams the drum whenever it's on for long enough, so a run has many jams, at any beat.
+test "only a drum that isn't jammed earns turns, through any paddles, speeds and pauses" {
+  set_time_limit(20m)
+  seed = each(1..=4)
+  var rng = random.new(seed), beats = 0, jammed_beats = 0
+  batch = Batch { recipe: Recipe { fill: 85, small: 10 + rng.below(20) }, seed }
+  var running = Machine(batch)
+  var model = Model { drum: running.engine.drum }
+  for _ in 0..30 {
+    fitted = [lid(), lid(), lid(), lid(), paddles.fins(), []][rng.below(6)]
+    (met, pace) = (Barrier(fitted), [0, 1, 1, 3][rng.below(4)])
+    wanted_spin = spin_of(F64(rng.below(41) - 20))
+    running.fit(fitted)
+    for _ in 0..rng.below(if fitted.size == 24 { 60 } else { 15 }) {
+      running.beat(pace, wanted_spin)
+      for _ in 0..pace { model.step(wanted_spin, met) }
+      beats += 1
+      if beats % 12 == 0 {
+        model.take_score(running.report.mixing.overall else 0, pace == 0, met)
+      }
+
+      expect running.book.streak.is_near(model.held, 1e-9)
+      expect running.book.best_streak.is_near(model.best, 1e-9)
+      jammed_beats += Int(model.is_jammed)
+    }
+  }
+
+  expect jammed_beats > 0 and model.best > 0.0
 }
