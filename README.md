@@ -16,10 +16,6 @@ It needs a browser that has WebGPU.
     stet prove    # proves the claims
     stet test     # runs the tests, which take several minutes and need Chromium
 
-## Open questions for the owner
-
-1. **Should a nearly full drum be allowed to jam?** A tumbled bed swells, and paddles can then take the last of its air. With no air there's no layer, so the beads ride round as one mass. The page doesn't say so, and those turns count toward "Held at 75%". It's been seen at Fill 85%: with Fins or Scoops at Small 10%, with 8 short paddles at Small 30%, and with 24 at Small 45%. It may happen a little lower. Clearing the paddles often frees it, and a refill always does. A cure would need a lower top to Fill, or a layer that isn't always near open air.
-
 ## The rules that it keeps
 
 **Turning never loses or duplicates a bead.** It's proved that a step leaves as many beads of each size as there were, and changes no bead's size. It's also proved that every bead's center is inside the wall. That holds because the drum checks each move on every step, and refuses one that would end outside. Pouring is proved to leave the other beads as they were, and so is fitting paddles. That a new fill fits inside the wall is only tested.
@@ -28,9 +24,9 @@ It needs a browser that has WebGPU.
 
 **The picture shows every bead once.** It's proved that the scene is given each bead exactly once, with its own place, size and speed. Drawing them is only tested, by looking in the picture for each bead of a small fill.
 
-**Beads keep their room at every speed.** A pair is crushed if one bead's center is inside the other bead. A drum without paddles, turning or stopped, has at most one such pair for each 100 beads, and its bed at rest is never smaller than it was poured by more than 3% of the drum. That's only tested, on drawn settings and at the ends of the sliders. No setting is known to miss these figures. A tumbled bed is looser than a new one, so it does grow: by about 5% of the drum with the opening beads, and by up to about 10% in a full drum of large ones.
+**Beads keep their room at every speed.** A pair is crushed if one bead's center is inside the other bead. A drum without paddles, turning or stopped, has at most one such pair for each 100 beads, and its bed at rest is never smaller than it was poured by more than 3% of the drum. That's only tested, on drawn settings and at the ends of the sliders. No setting is known to miss these figures. The 3% only limits how far a bed shrinks. A tumbled bed is looser than a new one, and may grow: by about 5% of the drum with the opening beads, and by up to about 10% in a full drum of large ones.
 
-**Beads keep their room among paddles.** Fins, Scoops and most drawn paddles also keep to one crushed pair in 100. That's only tested, and from a second after the paddles are fitted. These are known to miss it:
+**Beads keep their room among paddles.** Fins, Scoops and most drawn paddles also keep to one crushed pair in 100. That's only tested, and from a second after the paddles are fitted. These are known to miss it, and are accepted:
 
 - Long paddles that cross each other or meet at the axle can reach about 2 in 100. A denser scribble may do worse.
 - In that first second, paddles that are laid over a small fill can reach about 3.
@@ -38,6 +34,15 @@ It needs a browser that has WebGPU.
 **Beads don't pass through a paddle, or disappear into one.** It's proved that the straight way from where a bead begins a step to where it ends never crosses a paddle's center line, at any speed. It's also proved that no step takes a bead's center from outside the paddles to under one. As with the wall, the drum checks each move, and refuses one that would. The formula for whether two lines cross is only tested, and so is that no other move is refused.
 
 **Beads sift past each other only in the sliding layer.** It's proved that a bead outside the layer keeps exactly its place in the drum, and that the layer is near open air. The drum is 300 units wide. A bead only moves if it's within 28 of open air, or within 43 if it or a bead beside it is going faster than 40 a second. Open air is a square 9.8 wide, on a grid of 3.3 and centered at least 3 from the wall, where the beads and pegs have under 31% of the area, or under 36% from 5 rpm. So a hollow under a paddle counts, and so do the gaps between thrown beads. The proof takes no account of a paddle in between. That the layer stops at a paddle is only tested, and so is that the beads near air do slide.
+
+**A jammed drum says so, and earns no turns.** An overfilled drum may jam, as a real one may. A tumbled bed swells, and paddles can take the last of its air, which has been seen from Fill 75%. Fill's range and the layer's rule don't prevent that.
+
+- It's jammed once fewer than 1 bead in 100 has been in the sliding layer for a second. That's the drum's own second, so it stands still in a pause or a stroke, and Hurry shortens it. A drum with no beads isn't jammed.
+- "Jammed" then replaces Blended, Streaky or Sorted, and a notice over the drum says what to do.
+- "Held at 75%" and Best stop at the figures that they show when the jam begins. So the turns since the last score, up to a fifth of a second's, don't count either. A jam resets neither, though a score under 75% still resets Held. The score, the ring, the chart and the total of turns go on.
+- The jam ends at a refill, or when a score is next taken with at least 1 bead in 100 in the layer. Scores are taken in a pause too.
+
+It's proved that each step counts toward a jam by that rule, and that only a score or a refill ends one. It's also proved that a jammed drum adds nothing to Held or Best, then or later, and keeps both unless its score is low or it's refilled. That a score does end a jam once there's room, and that the other turns do count, are only tested, against a slow model. So is that the page shows the word and the notice.
 
 **The solid mass of a stopped drum is still.** Within 5 seconds of a drum without paddles coming to rest, no bead moves that's more than a sixth of the drum's width below the surface. That's only tested. With paddles, the beads around a buried hollow stay loose, and a few that are pinched between paddles may go on trembling.
 
@@ -56,4 +61,4 @@ The code is in site/src.
 - picture/ has the shaders, and scene.stet there draws them from back to front.
 - panel/ has the controls, each with its own state, and app.stet puts the page together.
 
-The panel uses Stet's look, icons, tooltips and undo history. It has no table, menu, dialog or list for the other parts to fit. The drum's keys don't use widgets/shortcuts, which is for commands that work all over a page.
+The panel uses Stet's look, icons, tooltips and undo history. It has no table, menu, dialog or list for the other parts to fit. The drum's keys don't use widgets/shortcuts, which is for commands that work all over a page. The jam's notice isn't one of widgets/toasts, which go by a timer or a click, since it has to last just as long as the jam.

@@ -18,6 +18,7 @@ canvas:not(:focus-visible) ~ :is(.key-cursor, #key-help) { display: none; }
 .score { position: absolute; inset: calc(50% + 45.9cqmin) 0 auto; margin: 0; display: flex; justify-content: center; align-items: baseline; gap: 1.2cqmin; line-height: 1; pointer-events: none; }
 .score strong { font: 3.4cqmin/1 var(--font-heading); font-variant-numeric: lining-nums tabular-nums; }
 .score span { font-size: max(1.8cqmin, 10px); letter-spacing: 0.12em; color: var(--muted-foreground); }
+.jam-notice { position: absolute; inset: auto 0 calc(50% - 36cqmin); width: fit-content; max-width: calc(100% - 2rem); margin: 0 auto; pointer-events: none; }
 
 /* The panel closes up on a short window, so that all of it shows on a laptop. */
 aside { --between: clamp(0.45rem, 3.5dvh - 1.1rem, 1.2rem); }

@@ -23,6 +23,7 @@ var screen: HTMLCanvasElement? = none
 var has_gpu: Bool? = none
 var report = Report {}
 var book = Logbook()
+var is_jammed = false
 var angle = 0.0
 
 // A browser may take its GPU away, as after a long sleep, and then have none for a while.
@@ -73,6 +74,7 @@ fn advance(edit drum: Machine) {
 fn show(drum: Machine, canvas: HTMLCanvasElement) {
   @report = drum.report
   @book = drum.book
+  @is_jammed = drum.is_jammed()
   @angle = drum.angle()
   graphics.resize_to_display(canvas)
   drum.draw(canvas, Choices {
@@ -100,7 +102,9 @@ view Page() {
         on.blur={hand.lose_focus()}
       ></canvas>
       <hand.KeyGuide/>
-      if @has_gpu == true { <Score percent={@report.mixing.overall}/> }
+      if @has_gpu == true {
+        <Score percent={@report.mixing.overall} is_jammed={@is_jammed}/>
+      }
       if @has_gpu == false { <p class="no-gpu" role="alert">"This page needs WebGPU."</p> }
     </div>
     <aside>

@@ -460,6 +460,13 @@ test "a jammed drum says so, and earns no turns until it's refilled" {
   tab.click("Pause")
   run_for(tab, 1500ms)
   expect tab.is_visible("Jammed") and tab.is_visible(jam_notice)
+  for (width, height) in [(360, 740), (740, 360), (900, 570)] {
+    tab.resize(width, height)
+    box = tab.bounding_box(role(:alert))
+    expect 0.0 <= box.x and box.x + box.width <= F64(width)
+    expect 0.0 <= box.y and box.y + box.height <= F64(height)
+    expect not box.overlaps(tab.bounding_box(css(".score")))
+  }
 
   tab.type("Fill", "55")
   tab.press("enter")

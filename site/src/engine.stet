@@ -112,6 +112,10 @@ export fn Engine.step(edit self, spin: F64) {
   @drum.turn(spin, @barrier)
 }
 
+export fn Engine.is_jammed(self) -> Bool { @drum.is_jammed() }
+
+export fn Engine.review_jam(edit self, spin: F64) { @drum.review_jam(spin, @barrier) }
+
 export fn Engine.angle(self) -> F64 { @drum.angle }
 
 export fn Engine.report(self) -> Report {

@@ -26,11 +26,14 @@ pub type Machine {
   spin: F64 = 0.0,
   beats: Int = 0,
   turns_since_report: F64 = 0.0,
+  earned_since_report: F64 = 0.0,
   pub readonly report: Report,
   pub readonly book: Logbook = Logbook(),
 }
   // The beads meet the paddles that were last fitted, even after a refill.
   claim identical(@engine.barrier.fitted, @fitted)
+  // A jammed drum has no turns waiting to be counted later.
+  claim if @engine.drum.is_jammed() { @earned_since_report == 0.0 }
   // From a refill until the paddles change, no bead's center is under one.
   claim if @has_paddles_of_refill {
     every bead in @engine.drum.beads { not is_under(bead.at, @engine.barrier.pegs) }
@@ -53,16 +56,19 @@ pub fn Machine.load(edit self, batch: Batch) {
       and @has_paddles_of_refill
   }
 
+  // A refill ends any jam.
+  claim batch == old @batch or not @engine.drum.is_jammed()
+
   if batch == @batch { return }
   (@batch, @fitted) = (batch, batch.paddles)
   @engine = Engine(batch.recipe, batch.seed, batch.paddles)
   @has_paddles_of_refill = proof_only(true)
   @report = @engine.report()
-  (@book, @turns_since_report) = (Logbook(), 0.0)
+  (@book, @turns_since_report, @earned_since_report) = (Logbook(), 0.0, 0.0)
 }
 
 pub fn Machine.fit(edit self, wanted: List<Paddle>) {
-  claim identical(@engine.drum, old @engine.drum)
+  claim identical(@engine.drum, old @engine.drum) and identical(@book, old @book)
   claim @fitted == wanted or identical(@fitted, wanted)
   claim if wanted == old @fitted { identical(self, old self) }
 
@@ -87,10 +93,15 @@ pub fn Machine.pour(edit self, size: BeadSize, at: Point) {
   claim @engine.drum.beads.size >= before.size
     and identical(@engine.drum.beads[..before.size], before)
 
+  // So are a jam and the chart.
+  claim @is_jammed() == old @is_jammed() and identical(@book, old @book)
+
   @engine.pour(size, at)
 }
 
 pub fn Machine.angle(self) -> F64 { @engine.angle() }
+
+pub fn Machine.is_jammed(self) -> Bool { @engine.is_jammed() }
 
 // A sixtieth of a second passes for the viewer, in which the drum takes `steps` steps.
 pub fn Machine.beat(edit self, steps: Int, wanted_spin: F64) {
@@ -108,17 +119,39 @@ pub fn Machine.beat(edit self, steps: Int, wanted_spin: F64) {
     identical(@report, old @report)
   }
 
-  for _ in 0..steps {
+  // A jammed drum earns nothing, now or later. It keeps its streak, unless its score is too low.
+  claim if old @is_jammed() or @is_jammed() {
+    identical(@book.best_streak, old @book.best_streak)
+      and @earned_since_report == 0.0
+      and (identical(@book.streak, old @book.streak)
+        or (@book.streak == 0.0 and (@report.mixing.overall else 0) < 75))
+  }
+
+  // No jam begins in a pause, and one only ends as a score is taken.
+  claim if steps == 0 and not old @is_jammed() { not @is_jammed() }
+  claim if old @is_jammed() and @beats % 12 != 0 { @is_jammed() }
+
+  for step in 0..steps {
+    invariant if old @is_jammed() { @engine.drum.is_jammed() }
+    invariant if @engine.drum.is_jammed() { @earned_since_report == 0.0 }
+    invariant if step == 0 { identical(@engine.drum, old @engine.drum) }
+
     @spin += (wanted_spin - @spin).clamp(-spin_change, spin_change)
     @engine.step(@spin)
-    @turns_since_report += @spin.abs() * step_seconds / tau
+    turned = @spin.abs() * step_seconds / tau
+    @turns_since_report += turned
+
+    // A jam also drops what was earned since the last score, or Held would grow after it began.
+    @earned_since_report = if @engine.is_jammed() { 0.0 } else { @earned_since_report + turned }
   }
 
   @beats += 1
   if @beats % beats_per_report == 0 {
     @report = @engine.report()
+    @engine.review_jam(@spin)
     if steps > 0 {
-      @book.record(@report.mixing.overall else 0, replace(edit @turns_since_report, 0.0))
+      @book.record(@report.mixing.overall else 0, @turns_since_report, @earned_since_report)
+      (@turns_since_report, @earned_since_report) = (0.0, 0.0)
     }
   }
 

@@ -105,6 +105,7 @@ test "only a drum that isn't jammed earns turns, through any paddles, speeds and
         model.take_score(running.report.mixing.overall else 0, pace == 0, met)
       }
 
+      expect running.is_jammed() == model.is_jammed
       expect running.book.streak.is_near(model.held, 1e-9)
       expect running.book.best_streak.is_near(model.best, 1e-9)
       jammed_beats += Int(model.is_jammed)
@@ -112,4 +113,27 @@ test "only a drum that isn't jammed earns turns, through any paddles, speeds and
   }
 
   expect jammed_beats > 0 and model.best > 0.0
+}
+
+test "a jam takes a second of the drum's own time, and ends at the next score that finds room" {
+  set_time_limit(2m)
+  var running = Machine(Batch { recipe: Recipe { fill: 85, small: 10 }, seed: 1 })
+  running.fit(lid())
+
+  // These are 59 steps, with two seconds' pause among them.
+  for (beats, pace) in [(29, 1), (120, 0), (10, 3)] {
+    for _ in 0..beats { running.beat(pace, 1.0) }
+  }
+
+  expect not running.is_jammed()
+  running.beat(1, 1.0)
+  expect running.is_jammed()
+
+  // That was beat 160, and a score is taken at 168, even in a pause.
+  pace = each(0, 1)
+  running.fit([])
+  for _ in 0..7 { running.beat(pace, 1.0) }
+  expect running.is_jammed()
+  running.beat(pace, 1.0)
+  expect not running.is_jammed()
 }

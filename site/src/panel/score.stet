@@ -9,11 +9,18 @@ fn verdict(percent: Percent) -> Str {
 expect [59, 60, 74, 75].map(percent => verdict(percent))
   == ["Sorted", "Streaky", "Streaky", "Blended"]
 
-pub view Score(percent: Percent?) {
+pub view Score(percent: Percent?, is_jammed: Bool) {
+  if is_jammed {
+    <p class="alert warning jam-notice" role="alert">
+      "The beads have no room to slide. Lower the Fill, or use fewer paddles."
+    </p>
+  }
   <p class="score">
     if percent is some(known) {
       <strong>"{known}% mixed"</strong>
-      <span>{verdict(known)}</span>
+      <span>
+        {if is_jammed { "Jammed" } else { verdict(known) }}
+      </span>
     } else {
       <span>"Nothing to mix"</span>
     }

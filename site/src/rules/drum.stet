@@ -5,18 +5,53 @@ import ./beads { Bead, BeadSize, is_inside }
 import ./flow { step_seconds }
 import ./layer
 
-// `angle` is how far the drum has turned clockwise, in radians.
-pub type Drum { pub readonly beads: List<Bead>, pub readonly angle: F64 }
+// These take a second.
+const steps_to_jam = 60
+
+expect (F64(steps_to_jam) * step_seconds).is_near(1.0, 1e-9)
+
+// `angle` is how far the drum has turned clockwise, in radians. `stuck_steps` counts the steps in a
+// row with too few beads in the layer, and stays as it is once the drum has jammed.
+pub type Drum { pub readonly beads: List<Bead>, pub readonly angle: F64, stuck_steps: Size = 0 }
   // No bead ever gets out through the wall.
   claim every bead in @beads { is_inside(bead.at) }
+  // A drum with no beads isn't jammed.
+  claim if @beads.is_empty() { @stuck_steps == 0 }
 
 pub fn Drum.new(offered: [Bead], angle: F64 = 0.0) -> Drum {
   claim if offered.all(bead => is_inside(bead.at)) { identical(result.beads, offered) }
+  claim result.stuck_steps == 0
 
   Drum { beads: offered.filter(bead => is_inside(bead.at)), angle }
 }
 
 pub fn Drum.count(self, size: BeadSize) -> Int { @beads.count(bead => bead.size == size) }
+
+pub fn Drum.is_jammed(self) -> Bool { @stuck_steps >= steps_to_jam }
+
+// Fewer than 1 bead in 100 is in the sliding layer.
+spec fn is_stuck(all: [Bead], paddles: Barrier, spin: F64) -> Bool {
+  zones = layer.find(all, paddles, spin)
+  100 * all.filter(bead => zones.zone_at(bead.at) == :sliding).size < all.size
+}
+
+fn are_too_few(sliding: Size, all: Size) -> Bool { 100 * sliding < all }
+
+// Ends a jam if the beads have room again. The layer is found afresh, since the paddles may have
+// changed while the drum was paused.
+pub fn Drum.review_jam(edit self, spin: F64, paddles: Barrier) {
+  claim identical(@beads, old @beads) and identical(@angle, old @angle)
+  claim if old @is_jammed() and not is_stuck(@beads, paddles, spin) {
+    @stuck_steps == 0
+  } else {
+    @stuck_steps == old @stuck_steps
+  }
+
+  if not @is_jammed() { return }
+  zones = layer.find(@beads, paddles, spin)
+  sliding = @beads.filter(bead => zones.zone_at(bead.at) == :sliding)
+  if not are_too_few(sliding.size, @beads.size) { @stuck_steps = 0 }
+}
 
 // This is the only way that a drum's beads ever change in number.
 pub fn Drum.add(edit self, bead: Bead) {
@@ -63,6 +98,11 @@ pub fn Drum.turn(edit self, spin: F64, paddles: Barrier = no_paddles) {
     if is_under(@beads[i].at, paddles.pegs) { is_under(before[i].at, paddles.pegs) }
   }
 
+  // It jams after 60 stuck steps in a row, and no step ends a jam.
+  claim @is_jammed() == (old @is_jammed() or @stuck_steps == 60)
+  claim old @is_jammed()
+    or @stuck_steps == if is_stuck(before, paddles, spin) { old @stuck_steps + 1 } else { 0 }
+
   zones = layer.find(@beads, paddles, spin)
   sliding = @beads.filter(bead => zones.zone_at(bead.at) == :sliding)
   footing = @beads.filter(bead => zones.zone_at(bead.at) == :footing)
@@ -83,4 +123,7 @@ pub fn Drum.turn(edit self, spin: F64, paddles: Barrier = no_paddles) {
   }
 
   @angle += spin * step_seconds
+  if not @is_jammed() {
+    @stuck_steps = if are_too_few(sliding.size, @beads.size) { @stuck_steps + 1 } else { 0 }
+  }
 }
