@@ -48,7 +48,7 @@ It's proved that each step counts toward a jam by that rule, and that only a sco
 
 **The score comes from actual neighbors, and ignores the colors.** Two beads are neighbors if the gap between them is under half a small bead's width. The score is how often neighbors differ in size, as a share of how often they would by chance, rounded down, and up to 100%. It's proved that the search finds every pair of neighbors in the drum exactly once, and nothing else, and that the score and each wedge's score are exactly what trying every two beads would give. The score and the counts are proved to be taken from the drum's own beads, at each refill and five times a second. Beads have no color, and dyeing is proved to leave the drum, its score and its chart as they were. Which wedge a place is in is only tested, and so is that the page and the ring show these figures, whatever the palette.
 
-The proofs are about calls that return. All of the motion is only tested: that the surface slides, that a core and then petals form, that a still drum doesn't sort, that a paddle holds beads up, that beads fall through a narrow chute, that scoops make and keep a blend, that Sun's middle stays put, that Storm throws its beads, and that a full drum without paddles goes on sliding. So is the page. Its tests look in the picture for the beads, the rim, the paddles, the ring and the sliding layer, and read its figures.
+The proofs are about calls that return. All of the motion is only tested: that the surface slides, that a core and then petals form, that a still drum doesn't sort, that a paddle holds beads up, that beads fall through a narrow chute, that scoops make and keep a blend, that Sun's middle stays put, that Storm throws its beads, that no experiment jams in its first minute, and that a full drum without paddles goes on sliding. So is the page. Its tests look in the picture for the beads, the rim, the paddles, the ring and the sliding layer, and read its figures.
 
 ## How it works
 

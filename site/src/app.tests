@@ -492,6 +492,21 @@ test "an experiment sets the beads, the speed and the paddles" {
   expect census(tab) == "5,011 small, 1,265 large" and tab.is_visible("None yet")
 }
 
+// Hurry gets through the drum's minute in 20 seconds.
+test "no experiment jams in its first minute" {
+  set_time_limit(20m)
+  tab = open_drum()
+  tab.set_gpu_drawing(false)
+  (title, rpm) = each(("Petals", 1.7), ("Core", 3.0), ("Sun", 3.0), ("Mill", 4.0), ("Storm", 20.0))
+  tab.click("Hurry")
+  tab.click(title)
+  always(() => not tab.is_visible("Jammed"), () => wait(20_200ms))
+  expect total_turns(tab) >= rpm - 0.1
+
+  // Mill still does its job, though it's now filled around its scoops.
+  if title == "Mill" { expect tab.is_visible("Blended") }
+}
+
 test "the page fits a phone" {
   set_time_limit(2m)
   tab = open_tab("/")

@@ -137,3 +137,12 @@ test "a jam takes a second of the drum's own time, and ends at the next score th
   running.beat(pace, 1.0)
   expect not running.is_jammed()
 }
+
+test "the fullest drum of large beads doesn't jam without paddles, turning or stopped" {
+  set_time_limit(10m)
+  var running = Machine(Batch { recipe: Recipe { fill: 85, small: 10 }, seed: 3 })
+  for beat in 0..70 * 60 {
+    running.beat(1, spin_of(if beat < 60 * 60 { 4.0 } else { 0.0 }))
+    expect not running.is_jammed()
+  }
+}
