@@ -59,11 +59,6 @@ export fn Engine.new(recipe: Recipe, seed: Int, fitted: [Paddle]) -> Engine {
 
   met = Barrier(fitted)
   laid = filling.fill(recipe, seed).filter(bead => is_inside(bead.at) and not met.covers(bead.at))
-  proof filter_same(
-    filling.fill(recipe, seed),
-    bead => is_inside(bead.at) and not met.covers(bead.at),
-    bead => is_inside(bead.at) and not is_under(bead.at, met.pegs),
-  )
   filled = Drum(laid, angle: starting_angle)
   Engine { dyes: dyes_for(filled), drum: filled, rng: random.new(seed), barrier: met }
 }

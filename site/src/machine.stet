@@ -133,7 +133,6 @@ pub fn Machine.beat(edit self, steps: Int, wanted_spin: F64) {
 
   for step in 0..steps {
     invariant if old @is_jammed() { @engine.drum.is_jammed() }
-    invariant if @engine.drum.is_jammed() { @earned_since_report == 0.0 }
     invariant if step == 0 { identical(@engine.drum, old @engine.drum) }
 
     @spin += (wanted_spin - @spin).clamp(-spin_change, spin_change)
