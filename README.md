@@ -9,12 +9,35 @@ A drum of large and small beads turns in the browser, drawn by WebGPU. The beads
 - **Choose the speed,** or reverse, pause or hurry the drum.
 - **Change the colors.** One choice dyes the beads in stripes, and one lights up the sliding layer.
 - **Start from an experiment:** Petals, Core, Sun, Mill or Storm.
+- **Put a design on trial,** and compare it with others. The rules are under Trials, below.
 
 It needs a browser that has WebGPU.
 
     stet run      # serves it at http://127.0.0.1:8080
     stet prove    # proves the claims
     stet test     # runs the tests, which take several minutes and need Chromium
+
+## Trials
+
+**Running one.** "Keep a blend" starts blended, and "Make a blend" starts in layers. A trial refills around the fitted paddles, at the chosen Fill and Small, and always with the same shuffle. Ordinary refills still differ. It ends any pause, and turns the drum from rest for five turns, at the chosen speed and direction. Then the drum pauses.
+
+- At 0 rpm, or if the refill would have no score, the page says why there can be no trial. Nothing changes, so a trial that's running goes on.
+- Pause, Hurry, Copies, the colors and a dropped stroke don't disturb it. Nor does a press that changes nothing, such as Fins when they're fitted already, or pouring where no bead fits.
+- Stop abandons it. So does a change of paddles, speed or direction, a poured bead, a refill, an experiment, "Set up again" or another trial. It leaves no row, the page says why, and the action has its usual effect. Stop doesn't pause the drum.
+
+**Its figures.** It takes a score at its start, and at the step that completes each twentieth of a turn, which makes 101. A moment with no score counts as 0.
+
+- The result is the average of the last 20 scores, rounded down, with their lowest and highest.
+- "Make a blend" also gives the turns at its first score of 75% or more, or "Never blended". "Keep a blend" gives the turns at its first score under 75%, or "Held throughout".
+- A jam ends it at once, even at its last step, and pauses the drum. Its row says "Jammed", with the turns, and has no other figures.
+- Held, Best and the two-minute chart go on as usual. They take one more score as a trial ends, so the paused drum shows all of its turns.
+
+**Comparing.** Each trial that ends adds a row, newest first, with a number that's never reused. The list isn't kept after a reload.
+
+- Rows with the same Fill, Small and start are rivals. Where two or more rivals in the list have results, the highest is Leader. Results are compared as they're shown, and the earlier wins a tie.
+- The list keeps ten rows. After an eleventh is added, the oldest that isn't then a Leader goes.
+- The chart shows the running trial, marked "Now", or else the chosen row, along with its rivals. Press a row's number to choose it. Each new row is chosen as it's added.
+- "Set up again" puts back a row's paddles, Fill, Small, speed and direction, refills as that trial began, and pauses with the drum at rest. It starts no trial. Undo takes back the change of paddles.
 
 ## The rules that it keeps
 
