@@ -68,7 +68,7 @@ fn advance(edit drum: Machine) {
   if hand.pouring(drum.angle()) is some((size, at)) { drum.pour(size, at) }
 
   // Time stands still while a paddle is drawn, so that it comes out in the shape of the stroke.
-  drum.beat(if workshop.sketched.is_empty() { motor.pace } else { 0 }, motor.spin)
+  drum.beat(if workshop.sketched.is_empty() { motor.pace } else { 0 }, motor.setting.spin())
 }
 
 fn show(drum: Machine, canvas: HTMLCanvasElement) {

@@ -1,8 +1,9 @@
 // Settings that are worth watching. Each sets the beads, the speed and the paddles at once.
+import ../rules/drive { Notch }
 import ../rules/filling { FillPercent, Recipe, SharePercent }
 import ../rules/paddles
 import ./hopper
-import ./motor { Notch }
+import ./motor
 import ./workshop
 
 table Experiment | title: Str | fill: FillPercent | small: SharePercent | notch: Notch {

@@ -1,20 +1,13 @@
 // How fast the drum turns, and how fast time passes.
 import icons { Icon }
-import math { tau }
-
-// The speeds are in turns a minute. The patterns change most at the slow end, so it has the most
-// notches. At 26, the beads would be pinned to the wall.
-const speeds = [0.0, 0.7, 1.0, 1.3, 1.7, 2.0, 2.5, 3.0, 4.0, 5.0, 6.5, 8.0, 10.0, 13.0, 16.0, 20.0]
-
-pub type Notch = Int where 0 <= it < speeds.size
+import ../rules/drive { Drive, Notch, speeds }
 
 var notch: Notch = 4
 var is_reversed = false
 var is_paused = false
 var is_hurrying = false
 
-// This is in radians a second, clockwise.
-pub live spin = speeds[@notch] * tau / 60.0 * (if @is_reversed { -1.0 } else { 1.0 })
+pub live setting = Drive { notch: @notch, is_reversed: @is_reversed }
 
 // How many steps the drum takes in a sixtieth of a second.
 pub live pace = if @is_paused { 0 } else if @is_hurrying { 3 } else { 1 }
@@ -22,7 +15,7 @@ pub live pace = if @is_paused { 0 } else if @is_hurrying { 3 } else { 1 }
 pub fn run_at(chosen: Notch) { (@notch, @is_reversed, @is_paused) = (chosen, false, false) }
 
 pub view Controls() {
-  live rpm = "{speeds[@notch].to_fixed(1)} rpm"
+  live rpm = "{@setting.rpm().to_fixed(1)} rpm"
 
   <section>
     <label class="slider">

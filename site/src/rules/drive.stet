@@ -1,0 +1,19 @@
+// What the motor can be set to.
+import math { tau }
+
+// The speeds are in turns a minute. The patterns change most at the slow end, so it has the most
+// notches. At 26, the beads would be pinned to the wall.
+pub const speeds = [
+  0.0, 0.7, 1.0, 1.3, 1.7, 2.0, 2.5, 3.0, 4.0, 5.0, 6.5, 8.0, 10.0, 13.0, 16.0, 20.0,
+]
+
+pub type Notch = Int where 0 <= it < speeds.size
+
+pub data Drive { notch: Notch, is_reversed: Bool = false }
+
+pub fn Drive.rpm(self) -> F64 { speeds[@notch] }
+
+// This is in radians a second, clockwise.
+pub fn Drive.spin(self) -> F64 {
+  @rpm() * tau / 60.0 * (if @is_reversed { -1.0 } else { 1.0 })
+}
