@@ -113,6 +113,8 @@ export fn Engine.review_jam(edit self, spin: F64) { @drum.review_jam(spin, @barr
 
 export fn Engine.angle(self) -> F64 { @drum.angle }
 
+export fn Engine.bead_count(self) -> Int { @drum.beads.size }
+
 export fn Engine.report(self) -> Report {
   claim is_report_on(result, @drum)
 

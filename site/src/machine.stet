@@ -10,6 +10,7 @@ import ./rules/beads { BeadSize, Point }
 import ./rules/flow { step_seconds }
 import ./rules/logbook { Logbook }
 import ./rules/paddles { Paddle }
+import ./rules/trial { Trial }
 
 const beats_per_report = 12
 
@@ -29,6 +30,9 @@ pub type Machine {
   earned_since_report: F64 = 0.0,
   pub readonly report: Report,
   pub readonly book: Logbook = Logbook(),
+
+  // A trial is dropped as soon as it's disturbed. One that's over is kept until the next beat.
+  pub readonly trial: Trial?,
 }
   // The beads meet the paddles that were last fitted, even after a refill.
   claim identical(@engine.barrier.fitted, @fitted)
@@ -43,7 +47,12 @@ pub fn Machine.new(batch: Batch) -> Machine {
   claim is_report_on(result.report, result.engine.drum) and result.has_paddles_of_refill
 
   filled = Engine(batch.recipe, batch.seed, batch.paddles)
-  Machine { report: filled.report(), engine: filled, fitted: batch.paddles, batch }
+  report = filled.report()
+  Machine { trial: trial_for(batch, report), report, engine: filled, fitted: batch.paddles, batch }
+}
+
+fn trial_for(batch: Batch, first: Report) -> Trial? {
+  if batch.purpose is :trial(spin) { Trial(spin, first.mixing.overall) } else { none }
 }
 
 // Fits the batch's paddles and refills the drum, unless this is the batch that it has already.
@@ -65,6 +74,8 @@ pub fn Machine.load(edit self, batch: Batch) {
   @has_paddles_of_refill = proof_only(true)
   @report = @engine.report()
   (@book, @turns_since_report, @earned_since_report) = (Logbook(), 0.0, 0.0)
+  @trial = trial_for(batch, @report)
+  if batch.purpose is not :play { @spin = 0.0 }
 }
 
 pub fn Machine.fit(edit self, wanted: List<Paddle>) {
@@ -76,7 +87,10 @@ pub fn Machine.fit(edit self, wanted: List<Paddle>) {
   @fitted = wanted
   @has_paddles_of_refill = proof_only(false)
   @engine.fit(wanted)
+  @trial = none
 }
+
+pub fn Machine.drop_trial(edit self) { @trial = none }
 
 pub fn Machine.dye(edit self, times: Int) {
   // Dyeing leaves the drum, its score and its chart alone.
@@ -96,14 +110,19 @@ pub fn Machine.pour(edit self, size: BeadSize, at: Point) {
   // So are a jam and the chart.
   claim @is_jammed() == old @is_jammed() and identical(@book, old @book)
 
+  count = @engine.bead_count()
   @engine.pour(size, at)
+  if @engine.bead_count() != count { @trial = none }
 }
 
 pub fn Machine.angle(self) -> F64 { @engine.angle() }
 
 pub fn Machine.is_jammed(self) -> Bool { @engine.is_jammed() }
 
-// A sixtieth of a second passes for the viewer, in which the drum takes `steps` steps.
+fn Machine.has_ended_trial(self) -> Bool { @trial is some(run) and run.is_over() }
+
+// A sixtieth of a second passes for the viewer, in which the drum takes `steps` steps. It takes
+// fewer if a trial ends.
 pub fn Machine.beat(edit self, steps: Int, wanted_spin: F64) {
   spec before = old @engine.drum.beads
 
@@ -111,9 +130,10 @@ pub fn Machine.beat(edit self, steps: Int, wanted_spin: F64) {
   claim @engine.drum.beads.size == before.size
   claim every i, bead in @engine.drum.beads { bead.size == before[i].size }
 
-  // Five times a second, the score and the counts are those of the beads as they now are.
+  // Five times a second, and as a trial ends, the score and the counts are those of the beads as
+  // they now are.
   claim @beats == old @beats + 1
-  claim if @beats % 12 == 0 {
+  claim if @beats % 12 == 0 or @has_ended_trial() {
     is_report_on(@report, @engine.drum)
   } else {
     identical(@report, old @report)
@@ -131,6 +151,8 @@ pub fn Machine.beat(edit self, steps: Int, wanted_spin: F64) {
   claim if steps == 0 and not old @is_jammed() { not @is_jammed() }
   claim if old @is_jammed() and @beats % 12 != 0 { @is_jammed() }
 
+  if @trial is some(run) and (run.is_over() or run.spin != wanted_spin) { @trial = none }
+
   for step in 0..steps {
     invariant if old @is_jammed() { @engine.drum.is_jammed() }
     invariant if step == 0 { identical(@engine.drum, old @engine.drum) }
@@ -142,12 +164,21 @@ pub fn Machine.beat(edit self, steps: Int, wanted_spin: F64) {
 
     // A jam also drops what was earned since the last score, or Held would grow after it began.
     @earned_since_report = if @engine.is_jammed() { 0.0 } else { @earned_since_report + turned }
+
+    // A trial goes by steps and not by beats, so that Hurry and pauses make no difference to it.
+    if edit @trial is some(run) {
+      run.follow(turned, @engine.is_jammed(), () => @engine.report().mixing.overall)
+      if run.is_over() { break }
+    }
   }
 
   @beats += 1
-  if @beats % beats_per_report == 0 {
+  is_due = @beats % beats_per_report == 0
+
+  // The drum pauses after a trial, which would leave its last turns out of the logbook.
+  if is_due or @has_ended_trial() {
     @report = @engine.report()
-    @engine.review_jam(@spin)
+    if is_due { @engine.review_jam(@spin) }
     if steps > 0 {
       @book.record(@report.mixing.overall else 0, @turns_since_report, @earned_since_report)
       (@turns_since_report, @earned_since_report) = (0.0, 0.0)

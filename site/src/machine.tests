@@ -4,6 +4,7 @@ import ./rules/beads { point }
 import ./rules/drum { Drum }
 import ./rules/filling { Recipe }
 import ./rules/layer
+import ./rules/mixing
 import ./rules/paddles
 
 const opening = Recipe { fill: 55, small: 45 }
@@ -145,4 +146,98 @@ test "the fullest drum of large beads doesn't jam without paddles, turning or st
     running.beat(1, spin_of(if beat < 60 * 60 { 4.0 } else { 0.0 }))
     expect not running.is_jammed()
   }
+}
+
+const shallow = Recipe { fill: 10, small: 30 }
+
+fn trial_batch(recipe: Recipe, fitted: List<Paddle>, rpm: F64) -> Batch {
+  Batch { recipe, seed: 0, paddles: fitted, purpose: :trial(spin_of(rpm)) }
+}
+
+// A slow model of a trial, which has no beats. It returns the drum as it ends, and the scores.
+fn modeled_trial(batch: Batch, wanted_spin: F64) -> (Drum, List<Int>) {
+  met = Barrier(batch.paddles)
+  laid = filling.fill(batch.recipe, batch.seed).filter(bead => not is_hidden(bead.at, met.fitted))
+  var turning = Drum(laid, angle: 0.25), spin = 0.0, turns = 0.0, scores = List<Int>()
+  for twentieth in 0..=100 {
+    while turns < F64(twentieth) / 20.0 {
+      spin += (wanted_spin - spin).clamp(-0.03, 0.03)
+      turning.turn(spin, met)
+      turns += spin.abs() / 60.0 / tau
+    }
+
+    scores.push(mixing.measure(turning.beads).overall else 0)
+  }
+
+  (turning, scores)
+}
+
+test "a trial agrees with a slow model, whatever came before, through pauses, Hurry and dyeing" {
+  set_time_limit(10m)
+  (seed, rpm, fitted) = each((1, 20.0, paddles.scoops()), (2, -16.0, List<Paddle>()))
+  var rng = random.new(seed), running = Machine(trial_batch(mill, paddles.fins(), 8.0))
+  for _ in 0..20 + rng.below(12) { running.beat(1, spin_of(8.0)) }
+  running.pour(:large, point(0.0, -100.0))
+
+  batch = trial_batch(Recipe { ..shallow, is_layered: seed == 1 }, fitted, rpm)
+  running.load(batch)
+  while not running.has_ended_trial() {
+    expect running.trial is not none
+    running.load(batch)
+    running.fit(fitted)
+    running.dye(rng.below(2))
+    running.beat([0, 1, 3][rng.below(3)], spin_of(rpm))
+  }
+
+  (ended, scores) = modeled_trial(batch, spin_of(rpm))
+  expect running.trial?.scores.map(score => Int(score)) == scores and running.engine.drum == ended
+  expect running.book.turns.is_near(5.0, 0.006) and running.report.mixing.overall == scores[100]
+
+  running.beat(1, spin_of(rpm))
+  expect running.trial is none and running.angle() != ended.angle
+}
+
+type Disturbance = paddles | speed | direction | bead | refill | stop
+
+test "a disturbed trial is dropped for good, even in a pause" {
+  var running = Machine(trial_batch(shallow, [], 20.0))
+  running.beat(3, spin_of(20.0))
+
+  // No bead fits in the middle of the bed, so this is no disturbance.
+  running.pour(:large, point(0.0, 135.0))
+  expect running.trial is not none
+
+  match each(Disturbance.all) {
+    :paddles => running.fit(paddles.fins())
+    :speed => running.beat(0, spin_of(16.0))
+    :direction => running.beat(0, spin_of(-20.0))
+    :bead => running.pour(:large, point(0.0, 0.0))
+    :refill => running.load(Batch { recipe: shallow, seed: 2 })
+    :stop => running.drop_trial()
+  }
+
+  running.fit([])
+  running.beat(1, spin_of(20.0))
+  expect running.trial is none
+}
+
+test "a jam ends a trial at that very step, at any pace" {
+  set_time_limit(2m)
+  var running = Machine(trial_batch(Recipe { fill: 85, small: 10 }, lid(), 20.0))
+  var model = Model { drum: running.engine.drum }
+  while not model.is_jammed { model.step(spin_of(20.0), running.engine.barrier) }
+
+  running.beat(each(1, 2, 3), spin_of(20.0))
+  while not running.has_ended_trial() { running.beat(3, spin_of(20.0)) }
+  expect running.engine.drum == model.drum and running.is_jammed()
+  expect running.trial?.outcome(false) is some(:jammed(turns))
+    and turns.is_near((model.drum.angle - 0.25) / tau, 1e-9)
+}
+
+test "an ordinary refill leaves the drum turning, and setting a trial up again stops it" {
+  var running = Machine(Batch { recipe: shallow, seed: 1 })
+  for _ in 0..10 { running.beat(1, 0.2) }
+  (purpose, spin) = each((hopper.Purpose.play, 0.2), (hopper.Purpose.set_up_again, 0.0))
+  running.load(Batch { recipe: shallow, seed: 2, purpose })
+  expect running.spin.is_near(spin, 1e-9) and running.trial is none
 }

@@ -5,20 +5,32 @@ import ../rules/filling { FillPercent, Recipe, SharePercent }
 import ../rules/paddles { Paddle }
 import ./workshop
 
-// Each batch has a new seed, so the same recipe is shuffled differently each time. It's laid around
-// the `paddles` that were fitted when it was asked for, even if they change before the next frame.
-pub data Batch { recipe: Recipe, seed: Int, paddles: List<Paddle> = [] }
+// A trial's batch starts with the drum at rest, and so does one that sets a trial up again.
+pub type Purpose = play | trial(spin: F64) | set_up_again
+
+// A batch is laid around the `paddles` that were fitted when it was asked for, even if they change
+// before the next frame. Its `number` tells it from an earlier one that was just the same.
+pub data Batch {
+  recipe: Recipe,
+  seed: Int,
+  paddles: List<Paddle> = [],
+  purpose: Purpose = :play,
+  number: Int = 1,
+}
 
 var fill: FillPercent = 55
 var small: SharePercent = 45
 
 pub var batch = Batch { recipe: Recipe { fill: @fill, small: @small }, seed: 1 }
 
+// Each refill has a new seed, so the same recipe is shuffled differently each time.
 fn refill(is_layered: Bool = false) {
+  next = @batch.number + 1
   @batch = Batch {
     recipe: Recipe { fill: @fill, small: @small, is_layered },
-    seed: @batch.seed + 1,
+    seed: next,
     paddles: workshop.fitted,
+    number: next,
   }
 }
 
