@@ -21,14 +21,15 @@ canvas:not(:focus-visible) ~ :is(.key-cursor, #key-help) { display: none; }
 .jam-notice { position: absolute; inset: auto 0 calc(50% - 36cqmin); width: fit-content; max-width: calc(100% - 2rem); margin: 0 auto; pointer-events: none; }
 
 /* The panel closes up on a short window, so that all of it shows on a laptop. */
-aside { --between: clamp(0.45rem, 3.5dvh - 1.1rem, 1.2rem); }
-aside { display: flex; flex-direction: column; justify-content: safe center; gap: var(--between); width: 22rem; padding: 0.7rem 1.3rem; overflow-y: auto; background: #12161e; border-left: 1px solid #222936; }
+.panels { --between: clamp(0.45rem, 3.5dvh - 1.1rem, 1.2rem); }
+.panels { position: relative; width: 22rem; overflow-y: auto; background: #12161e; border-left: 1px solid #222936; }
+aside { display: flex; flex-direction: column; justify-content: safe center; gap: var(--between); padding: 0.7rem 1.3rem; }
 aside h1 { font-size: 1.65rem; font-weight: 400; color: #f1cf8e; }
-aside h2 { font-size: 1.1rem; font-weight: 400; line-height: 1.1; color: #f1cf8e; }
+.panels h2 { font-size: 1.1rem; font-weight: 400; line-height: 1.1; color: #f1cf8e; }
 aside section { display: grid; gap: calc(var(--between) / 2); padding-top: var(--between); border-top: 1px solid #222936; }
 aside section > * { margin: 0; }
-aside header { display: flex; justify-content: space-between; align-items: baseline; }
-aside header span, aside p { font-size: 0.82rem; color: var(--muted-foreground); font-variant-numeric: tabular-nums; }
+.panels header { display: flex; justify-content: space-between; align-items: baseline; }
+.panels header span, .panels p, .trial-progress span { font-size: 0.82rem; color: var(--muted-foreground); font-variant-numeric: tabular-nums; }
 
 .slider { grid-template-columns: 3rem minmax(0, 1fr) 4.2rem; align-items: center; font-weight: 400; }
 .slider > * { grid-column: auto; }
@@ -53,8 +54,22 @@ aside header span, aside p { font-size: 0.82rem; color: var(--muted-foreground);
 .swatch-stripes { background: linear-gradient(90deg, #8a4be0 20%, #f0416c 0 40%, #ffb52e 0 60%, #2fd0a0 0 80%, #2f7cf0 0); }
 .swatch-motion { background: linear-gradient(195deg, #fff0b8 10%, #ff7a22 30%, #962a48 50%, #39435a 53%); }
 
+.trials { display: flex; flex-direction: column; gap: 0.5rem; padding: 0.9rem 1.3rem; border-top: 1px solid #222936; }
+.trials > * { flex: none; margin: 0; }
+.trial-progress { align-items: center; gap: 0.6rem; min-height: 2rem; }
+.trial-progress progress { flex: 1; min-width: 0; }
+.trial-progress button { flex: none; padding: 0 0.8rem; }
+.panels .trial-news { min-height: 2lh; color: var(--foreground); }
+
+/* A wide window has room for the trials beside the panel. In others they come after it. */
+@media (min-width: 1080px) {
+  .panels { display: flex; width: 38.5rem; }
+  aside { flex: 20; padding-inline: 1rem; overflow-y: auto; }
+  .trials { flex: 18.5; padding-inline: 1rem; overflow-y: auto; border-top: none; border-left: 1px solid #222936; }
+}
+
 @media (max-aspect-ratio: 1/1) {
   main { flex-direction: column; }
   .stage { flex: none; height: min(104vw, 60dvh); }
-  aside { flex: 1; width: auto; border-left: none; border-top: 1px solid #222936; }
+  .panels { flex: 1; width: auto; border-left: none; border-top: 1px solid #222936; }
 }

@@ -12,6 +12,7 @@ import ./panel/hand
 import ./panel/hopper
 import ./panel/motor
 import ./panel/score { Chart, Score }
+import ./panel/trials
 import ./panel/workshop
 import ./picture/scene { Choices }
 import ./rules/flow { step_seconds }
@@ -66,9 +67,11 @@ fn advance(edit drum: Machine) {
   drum.fit(workshop.fitted)
   drum.dye(colors.times_dyed)
   if hand.pouring(drum.angle()) is some((size, at)) { drum.pour(size, at) }
+  if not trials.is_running { drum.drop_trial() }
 
   // Time stands still while a paddle is drawn, so that it comes out in the shape of the stroke.
   drum.beat(if workshop.sketched.is_empty() { motor.pace } else { 0 }, motor.setting.spin())
+  trials.follow(drum.trial)
 }
 
 fn show(drum: Machine, canvas: HTMLCanvasElement) {
@@ -107,19 +110,24 @@ view Page() {
       }
       if @has_gpu == false { <p class="no-gpu" role="alert">"This page needs WebGPU."</p> }
     </div>
-    <aside>
-      <hgroup>
-        <h1>"The Drum That Unmixes"</h1>
-        <p>"Tumbling sorts these beads by size. Can you keep them blended?"</p>
-      </hgroup>
-      <experiments.Controls/>
-      <Chart book={@book}/>
-      <motor.Controls/>
-      <hand.Controls/>
-      <workshop.Controls/>
-      <hopper.Controls census={@report.census}/>
-      <colors.Controls/>
-    </aside>
+    <div class="panels">
+      <aside>
+        <hgroup>
+          <h1>"The Drum That Unmixes"</h1>
+          <p>"Tumbling sorts these beads by size. Can you keep them blended?"</p>
+        </hgroup>
+        <experiments.Controls/>
+        <Chart book={@book}/>
+        <motor.Controls/>
+        <hand.Controls/>
+        <workshop.Controls/>
+        <hopper.Controls census={@report.census}/>
+        <colors.Controls/>
+      </aside>
+      <section class="trials" aria-label="Trials">
+        <trials.Controls/>
+      </section>
+    </div>
     <tooltips.Tooltips/>
   </main>
 }

@@ -6,9 +6,9 @@ import ./rules/filling { Recipe }
 import ./rules/mixing
 import ./rules/paddles { Paddle }
 import ./viewer {
-  bars_near, bead_counts, census, color_at, colors_near, draw_spokes, fitted_count, held_line,
-  is_blue, is_dark, is_gold, is_green, is_red, is_silver, is_turning, on_gauge, open_drum, pixel_of,
-  point_at, run_for, shown_score, tap_at, total_turns,
+  bars_near, bead_counts, census, color_at, colors_near, draw_floor, draw_spokes, fitted_count,
+  held_line, is_blue, is_dark, is_gold, is_green, is_red, is_silver, is_turning, on_gauge,
+  open_drum, pixel_of, point_at, run_for, shown_score, tap_at, total_turns,
 }
 
 with test_tabs
@@ -278,18 +278,7 @@ test "a refill that's all under paddles leaves an empty drum, which goes on turn
   tab.click("Pause")
   tab.click("Refill blended")
   wait(20ms)
-
-  // Level strokes, side by side, cover the bottom of the drum as it's tilted for a refill.
-  tab.type("Copies", "1")
-  for k in 0..20 {
-    y = 149.0 - F64(k) * 3.0
-    x = (150.0 * 150.0 - y * y).sqrt()
-    point_at(tab, point(-x, y).rotate(direction(0.25)))
-    tab.pointer_down()
-    point_at(tab, point(x, y).rotate(direction(0.25)))
-    tab.pointer_up()
-  }
-
+  draw_floor(tab)
   tab.type("Fill", "10")
   tab.type("Speed", "15")
   tab.click("Pause")

@@ -96,6 +96,19 @@ pub fn draw_spokes(tab: BrowserTab) {
   }
 }
 
+// Level strokes, side by side, cover the bottom of a paused drum as it's tilted for a refill.
+pub fn draw_floor(tab: BrowserTab) {
+  tab.type("Copies", "1")
+  for k in 0..20 {
+    y = 149.0 - F64(k) * 3.0
+    x = (150.0 * 150.0 - y * y).sqrt()
+    point_at(tab, point(-x, y).rotate(direction(0.25)))
+    tab.pointer_down()
+    point_at(tab, point(x, y).rotate(direction(0.25)))
+    tab.pointer_up()
+  }
+}
+
 pub fn is_gold(color: TestColor) -> Bool { Int(color.r) > Int(color.b) + 40 and color.g > color.b }
 
 pub fn is_blue(color: TestColor) -> Bool { Int(color.b) > Int(color.r) + 40 and color.b > color.g }

@@ -1,9 +1,10 @@
 // Settings that are worth watching. Each sets the beads, the speed and the paddles at once.
-import ../rules/drive { Notch }
+import ../rules/drive { Drive, Notch }
 import ../rules/filling { FillPercent, Recipe, SharePercent }
 import ../rules/paddles
 import ./hopper
 import ./motor
+import ./trials
 import ./workshop
 
 table Experiment | title: Str | fill: FillPercent | small: SharePercent | notch: Notch {
@@ -24,11 +25,12 @@ table hint(experiment: Experiment) -> Str {
 
 fn start(experiment: Experiment) {
   is_mill = experiment == :mill
+  trials.abandon(:experiment)
 
   // The paddles go in first, since the beads are laid around them.
   workshop.fit_only(if is_mill { paddles.scoops() } else { [] })
   hopper.fill_with(Recipe { fill: experiment.fill, small: experiment.small, is_layered: is_mill })
-  motor.run_at(experiment.notch)
+  motor.set(Drive { notch: experiment.notch }, paused: false)
 }
 
 pub view Controls() {

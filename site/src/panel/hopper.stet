@@ -3,6 +3,8 @@ import icons { Icon }
 import ../engine { Census }
 import ../rules/filling { FillPercent, Recipe, SharePercent }
 import ../rules/paddles { Paddle }
+import ../rules/standings { Setup }
+import ../rules/trial { trial_seed }
 import ./workshop
 
 // A trial's batch starts with the drum at rest, and so does one that sets a trial up again.
@@ -23,20 +25,32 @@ var small: SharePercent = 45
 
 pub var batch = Batch { recipe: Recipe { fill: @fill, small: @small }, seed: 1 }
 
+pub fn recipe(is_layered: Bool) -> Recipe { Recipe { fill: @fill, small: @small, is_layered } }
+
 // Each refill has a new seed, so the same recipe is shuffled differently each time.
 fn refill(is_layered: Bool = false) {
   next = @batch.number + 1
-  @batch = Batch {
-    recipe: Recipe { fill: @fill, small: @small, is_layered },
-    seed: next,
-    paddles: workshop.fitted,
-    number: next,
+  @batch = Batch { recipe: recipe(is_layered), seed: next, paddles: workshop.fitted, number: next }
+}
+
+// The beads as a trial begins. Nothing changes until they're loaded.
+pub fn batch_for(setup: Setup, purpose: Purpose) -> Batch {
+  Batch {
+    recipe: setup.recipe,
+    seed: trial_seed,
+    paddles: setup.paddles(),
+    purpose,
+    number: @batch.number + 1,
   }
 }
 
-pub fn fill_with(recipe: Recipe) {
-  (@fill, @small) = (recipe.fill, recipe.small)
-  refill(is_layered: recipe.is_layered)
+pub fn load(next: Batch) {
+  (@fill, @small, @batch) = (next.recipe.fill, next.recipe.small, next)
+}
+
+pub fn fill_with(chosen: Recipe) {
+  (@fill, @small) = (chosen.fill, chosen.small)
+  refill(is_layered: chosen.is_layered)
 }
 
 pub view Controls(census: Census) {

@@ -12,7 +12,9 @@ pub live setting = Drive { notch: @notch, is_reversed: @is_reversed }
 // How many steps the drum takes in a sixtieth of a second.
 pub live pace = if @is_paused { 0 } else if @is_hurrying { 3 } else { 1 }
 
-pub fn run_at(chosen: Notch) { (@notch, @is_reversed, @is_paused) = (chosen, false, false) }
+pub fn set(chosen: Drive, paused: Bool) {
+  (@notch, @is_reversed, @is_paused) = (chosen.notch, chosen.is_reversed, paused)
+}
 
 pub view Controls() {
   live rpm = "{@setting.rpm().to_fixed(1)} rpm"

@@ -8,7 +8,7 @@ type Copies = Int where 1 <= it <= 8
 
 // A set is a paddle and its copies. Every change to the sets goes through the history, so that
 // nothing that was drawn is lost for good.
-var sets: List<List<Paddle>> = []
+pub var sets: List<List<Paddle>> = []
 var history = undo.History<List<List<Paddle>>>.new()
 
 var sketch: Paddle? = none

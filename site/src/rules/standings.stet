@@ -10,6 +10,8 @@ const rows_kept = 10
 // All that a trial's figures depend on. The paddles are in their sets, as they were drawn.
 pub data Setup { sets: List<List<Paddle>>, recipe: Recipe, drive: Drive }
 
+pub fn Setup.paddles(self) -> List<Paddle> { @sets.flat_map(set => set) }
+
 pub data Row { key number: Int, setup: Setup, scores: List<Percent>, outcome: Outcome }
 
 // A recipe is a Fill, a Small and a start, so rows with the same one are rivals.

@@ -2,6 +2,9 @@
 import ./logbook { blended_percent }
 import ./mixing { Percent }
 
+// Every trial is shuffled by this seed, and no ordinary refill is.
+pub const trial_seed = 0
+
 pub const turns_in_trial = 5
 pub const scores_per_turn = 20
 

@@ -1,0 +1,110 @@
+// Starts and abandons trials, and keeps those that end. The machine takes their scores.
+import icons { Icon }
+import ../engine { Engine }
+import ../rules/standings { Setup, Standings }
+import ../rules/trial { Trial, turns_in_trial }
+import ./figures
+import ./hopper
+import ./motor
+import ./workshop
+
+pub table Cause | words: Str {
+  stop          | "you pressed Stop"
+  paddles       | "the paddles changed"
+  speed         | "the speed changed"
+  direction     | "the direction changed"
+  bead          | "a bead was poured in"
+  refill        | "the drum was refilled"
+  experiment    | "an experiment began"
+  another_trial | "another trial began"
+}
+
+data Running { setup: Setup, batch_number: Int }
+
+var running: Running? = none
+var turns = 0.0
+var news = ""
+
+pub var ended = Standings()
+
+pub live is_running = @running is not none
+
+fn start(is_layered: Bool) {
+  setup = Setup { sets: workshop.sets, recipe: hopper.recipe(is_layered), drive: motor.setting }
+  if setup.drive.rpm() == 0.0 {
+    @news = "There can be no trial at 0 rpm. Choose a speed first."
+    return
+  }
+
+  batch = hopper.batch_for(setup, :trial(setup.drive.spin()))
+  if Engine(batch.recipe, batch.seed, batch.paddles).report().mixing.overall is none {
+    @news = "There can be no trial, since these paddles would leave nothing to mix."
+    return
+  }
+
+  @news = ""
+  abandon(:another_trial)
+  hopper.load(batch)
+  motor.set(setup.drive, paused: false)
+  (@running, @turns) = (Running { setup, batch_number: batch.number }, 0.0)
+}
+
+pub fn abandon(cause: Cause) {
+  if @running.take() is not none { @news = "A trial was abandoned because {cause.words}." }
+}
+
+fn change_since(begun: Running) -> Cause? {
+  if hopper.batch.number != begun.batch_number { return :refill }
+  if workshop.fitted != begun.setup.paddles() { return :paddles }
+  if motor.setting.notch != begun.setup.drive.notch { return :speed }
+  if motor.setting.is_reversed != begun.setup.drive.is_reversed { return :direction }
+  none
+}
+
+live change: Cause? = if @running is some(begun) { change_since(begun) } else { none }
+
+// This doesn't wait for a frame, so a change counts even if it's taken back before the next.
+task watch_the_panel {
+  run while @change is not none
+
+  if @change is some(cause) { abandon(cause) }
+}
+
+// `latest` is the machine's trial, after a beat.
+pub fn follow(latest: Trial?) {
+  setup = copy @running?.setup else return
+
+  // A poured bead is the one disturbance that only the machine can see.
+  run = latest else return abandon(@change else :bead)
+  @turns = run.turns
+  if not run.is_over() { return }
+
+  @running = none
+  @ended.add(setup, run)
+  @news = figures.announcement(@ended.rows[0])
+  motor.set(setup.drive, paused: true)
+}
+
+pub view Controls() {
+  <header><h2>"Trials"</h2><span>"Five turns, from the same shuffle"</span></header>
+  <div class="buttons">
+    for is_layered in [false, true] {
+      <button on.click={start(is_layered)}>
+        <Icon name={if is_layered { icons.layers } else { icons.shuffle }}/>
+        {figures.start_title(is_layered)}
+      </button>
+    }
+  </div>
+
+  // This takes the focus when Stop goes.
+  <div class="trial-progress buttons" role="group" aria-label="The running trial" tabindex="-1">
+    if @is_running {
+      <progress aria-label="The trial's turns" max={turns_in_trial} value={@turns}></progress>
+      <span>"{@turns.to_fixed(2)} of {turns_in_trial} turns"</span>
+      <button on.click={abandon(:stop)}>"Stop"</button>
+    } else {
+      <span>"Start blended or in layers, and test your paddles."</span>
+    }
+  </div>
+  <p class="trial-news" role="status">{@news}</p>
+}
