@@ -61,6 +61,21 @@ aside section > * { margin: 0; }
 .trial-progress button { flex: none; padding: 0 0.8rem; }
 .panels .trial-news { min-height: 2lh; color: var(--foreground); }
 
+.results { font-size: 0.82rem; font-variant-numeric: tabular-nums; }
+.results tbody tr:has(.design) { display: grid; grid-template: "design result result" "settings settings again" / auto 1fr auto; align-items: center; gap: 0.2rem 0.5rem; padding: 0.5rem 0.4rem; }
+.results td { width: auto; min-width: 0; margin: 0; padding: 0; white-space: normal; }
+.results td::before { display: none; }
+.results td:has(.design) { grid-area: design; display: flex; align-items: center; gap: 0.35rem; }
+.results td:has(.trial-result) { grid-area: result; }
+.results td:has(.trial-settings) { grid-area: settings; color: var(--muted-foreground); }
+.results td:has(.again) { grid-area: again; }
+.results .again { padding: 0 0.5rem; font-size: inherit; font-weight: 400; }
+.trial-result strong { font-size: 1.05rem; }
+.trial-settings { font-size: 0.75rem; }
+.design { width: 2.6rem; fill: none; }
+.design circle { fill: #0d1016; stroke: #b98a3a; stroke-width: 8; }
+.design polyline { stroke: #d5d9e2; stroke-width: 8; stroke-linecap: round; }
+
 /* A wide window has room for the trials beside the panel. In others they come after it. */
 @media (min-width: 1080px) {
   .panels { display: flex; width: 38.5rem; }

@@ -11,6 +11,7 @@ import ./panel/experiments
 import ./panel/hand
 import ./panel/hopper
 import ./panel/motor
+import ./panel/results { Results }
 import ./panel/score { Chart, Score }
 import ./panel/trials
 import ./panel/workshop
@@ -126,6 +127,7 @@ view Page() {
       </aside>
       <section class="trials" aria-label="Trials">
         <trials.Controls/>
+        <Results/>
       </section>
     </div>
     <tooltips.Tooltips/>

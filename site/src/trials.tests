@@ -1,36 +1,73 @@
-import test_tabs { BrowserTab, becomes_true, css, open_tab, role, wait }
-import ./rules/beads { point }
+import math { tau }
+import test_tabs { BrowserTab, css, open_tab, role, wait }
+import ./rules/beads { direction, point }
 import ./viewer {
-  bead_counts, census, colors_near, draw_floor, fitted_count, held_line, open_drum, point_at,
-  run_for, shown_score, tap_at, total_turns,
+  bead_counts, census, colors_near, draw_floor, draw_spokes, fitted_count, held_line, open_drum,
+  point_at, run_for, shown_score, tap_at, total_turns,
 }
 
 with test_tabs
 
-// With Fill 10% and 20 rpm, a trial takes 15 seconds, or 5 in a hurry.
-pub fn open_quick_drum() -> BrowserTab {
+// Nothing is drawn, and half the frames are enough for the drum to keep up.
+fn open_unseen_drum() -> BrowserTab {
   tab = open_drum()
   tab.set_gpu_drawing(false)
+  tab.set_frame_rate(30)
+  tab
+}
+
+// With Fill 10% and 20 rpm, a trial takes 15 seconds, or 5 in a hurry.
+fn open_quick_drum() -> BrowserTab {
+  tab = open_unseen_drum()
   tab.type("Fill", "10")
   tab.type("Speed", "15")
   tab.click("Hurry")
   tab
 }
 
-pub fn news(tab: BrowserTab) -> Text { tab.texts(css(".trials > [role=status]")).join("") }
+fn news(tab: BrowserTab) -> Text { tab.texts(css(".trials > [role=status]")).join("") }
 
-pub fn is_on(tab: BrowserTab, button: Str) -> Bool {
-  tab.attribute(button, "aria-pressed") == "true"
-}
+fn is_on(tab: BrowserTab, button: Str) -> Bool { tab.attribute(button, "aria-pressed") == "true" }
 
-pub fn finish(tab: BrowserTab) {
+fn finish(tab: BrowserTab) {
   expect tab.is_visible(role(:button, "Stop"))
-    and becomes_true(90s, () => not tab.is_visible(role(:button, "Stop")))
+  for _ in 0..300 {
+    wait(300ms)
+    if not tab.is_visible(role(:button, "Stop")) { return }
+  }
+
+  panic("the trial didn't end")
 }
 
-pub fn run_trial(tab: BrowserTab, button: Str) {
+fn run_trial(tab: BrowserTab, button: Str) {
   tab.click(button)
   finish(tab)
+}
+
+data ShownRow { number: Int, result: Text, story: Text, settings: Text, is_leader: Bool }
+
+fn rows(tab: BrowserTab) -> List<ShownRow> {
+  tab.texts(css(".trial-number")).map(shown => {
+    number = shown.to_int() else panic("a row has no number")
+    within = `tr:has([aria-label="Set up again: trial ` + "{number}" + `"])`
+    ShownRow {
+      number,
+      result: tab.texts(css("{within} .trial-result :not(.badge)")).join(" "),
+      story: tab.texts(css("{within} .trial-story"))[0],
+      settings: tab.texts(css("{within} .trial-settings"))[0],
+      is_leader: tab.texts(css("{within} .badge")) == ["Leader"],
+    }
+  })
+}
+
+fn ShownRow.percent(self) -> Int { @result.cut('%').0.to_int() else panic("there's no result") }
+
+fn ShownRow.turns(self) -> F64 {
+  @story.words().list().filter_map(word => word.to_float()).first() else panic("it has no turns")
+}
+
+fn leaders(tab: BrowserTab) -> List<Int> {
+  rows(tab).filter(row => row.is_leader).map(row => row.number)
 }
 
 test "a trial ends a pause, shows its progress, pauses at five turns and announces its figures" {
@@ -46,7 +83,8 @@ test "a trial ends a pause, shows its progress, pauses at five turns and announc
 
   finish(tab)
   expect is_on(tab, "Pause") and total_turns(tab) == 5.0
-  expect news(tab).starts_with("Trial 1 ended at ")
+  [row] = rows(tab) else panic("there isn't one row")
+  expect news(tab) == "Trial 1 ended at {row.result}. {row.story}."
   wait(1s)
   expect total_turns(tab) == 5.0
 }
@@ -61,9 +99,11 @@ test "after Reverse the drum goes on with the same beads, and the next trial to 
   wait(6s)
   expect news(tab) == "A trial was abandoned because the direction changed."
   expect census(tab) == before and total_turns(tab) > 6.0 and not is_on(tab, "Pause")
+  expect rows(tab) == [] and tab.is_visible("No trial has ended yet.")
 
   run_trial(tab, "Make a blend")
-  expect news(tab).starts_with("Trial 1 ended") and is_on(tab, "Reverse")
+  expect rows(tab).map(row => (row.number, row.settings))
+    == [(1, "Make a blend, 20.0 rpm reversed, Fill 10%, Small 45%")]
 }
 
 // No frame is drawn here, so each has to count at once, even if it's then taken back.
@@ -181,4 +221,96 @@ test "trials start from one shuffle, and the refills between them all differ" {
   }
 
   expect of_trials.size == 1 and of_refills.size == 3
+}
+
+test "24 spokes keep a blend and can't make one" {
+  set_time_limit(20m)
+  tab = open_unseen_drum()
+  tab.type("Speed", "12")
+  tab.click("Hurry")
+  draw_spokes(tab)
+  for button in ["Keep a blend", "Make a blend"] { run_trial(tab, button) }
+  [made, kept] = rows(tab) else panic("there aren't two rows")
+  expect kept.percent() >= 95 and kept.story == "Held throughout"
+  expect made.percent() < 15 and made.story == "Never blended"
+  expect leaders(tab) == [] and tab.count(css(".design polyline")) == 48
+}
+
+test "a jam ends a trial with no result, and its rival isn't Leader" {
+  set_time_limit(20m)
+  tab = open_quick_drum()
+  tab.type("Fill", "85")
+  tab.type("Small beads' share", "10")
+  tab.click("Pause")
+  tab.type("Copies", "8")
+  for k in 0..3 { tap_at(tab, direction(F64(k) * tau / 24.0) * 109.9) }
+  run_trial(tab, "Keep a blend")
+  wait(1s)
+  expect is_on(tab, "Pause") and tab.texts(role(:alert)) is [notice] and notice.contains("no room")
+  jammed = rows(tab)[0]
+  expect jammed.result == "" and jammed.story.starts_with("Jammed at ") and jammed.turns() < 5.0
+  expect total_turns(tab).is_near(jammed.turns(), 0.06)
+  expect news(tab) == "Trial 1 ended. {jammed.story}."
+
+  tab.click("Clear")
+  run_trial(tab, "Keep a blend")
+  expect rows(tab)[0].percent() > 0 and rows(tab)[1] == jammed and leaders(tab) == []
+}
+
+test "eleven runs of a trial have the same figures, whatever goes on that doesn't disturb it" {
+  set_time_limit(30m)
+  tab = open_quick_drum()
+  tab.click("Fins")
+  for number in 1..=11 {
+    tab.click("Keep a blend")
+    wait(500ms)
+    match number {
+      3 => for key in ["enter", "down", "escape"] {
+        tab.press_in(css("canvas"), key)
+        wait(300ms)
+      }
+      4 => for button in ["Pause", "Dyed in stripes", "Pause", "Hurry", "Fins", "Hurry"] {
+        tab.click(button)
+        wait(170ms)
+      }
+      5 => tab.type("Copies", "7")
+      6 => tab.lose_gpu(missing_for: 1s)
+      7 => tab.set_frame_rate(11)
+      8 => tab.set_frame_rate(30)
+      else => {}
+    }
+
+    finish(tab)
+    expect Set.of(rows(tab).map(row => (row.result, row.story, row.settings))).size == 1
+  }
+
+  expect rows(tab).map(row => row.number) == [11, 10, 9, 8, 7, 6, 5, 4, 3, 1]
+  expect leaders(tab) == [1]
+}
+
+test "Set up again puts back a row's settings and its paddles in their sets, and Undo takes those back" {
+  set_time_limit(12m)
+  tab = open_quick_drum()
+  tab.click("Reverse")
+  tab.type("Small beads' share", "30")
+  tab.type("Copies", "8")
+  for k in 0..3 { tap_at(tab, direction(F64(k) * tau / 24.0) * 135.0) }
+  run_trial(tab, "Keep a blend")
+  counts = census(tab)
+
+  for button in ["Mill", "Make a blend"] { tab.click(button) }
+  wait(100ms)
+  tab.press_in("Set up again: trial 1", "enter")
+  wait(500ms)
+  expect news(tab) == "A trial was abandoned because an earlier one was set up again."
+  expect census(tab) == counts and total_turns(tab) == 0.0 and shown_score(tab) >= 90
+  expect ["Fill", "Small beads' share", "Speed"].map(name => tab.value(name)) == ["10", "30", "15"]
+  expect is_on(tab, "Pause") and is_on(tab, "Reverse") and fitted_count(tab) == "24 fitted"
+  expect rows(tab).size == 1 and not tab.is_visible(role(:button, "Stop"))
+
+  // Only the oldest set makes room for a new one.
+  tap_at(tab, point(0.0, -100.0))
+  expect fitted_count(tab) == "24 fitted"
+  for _ in 0..2 { tab.click("Undo") }
+  expect fitted_count(tab) == "5 fitted"
 }

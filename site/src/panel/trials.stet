@@ -17,6 +17,7 @@ pub table Cause | words: Str {
   refill        | "the drum was refilled"
   experiment    | "an experiment began"
   another_trial | "another trial began"
+  earlier_setup | "an earlier one was set up again"
 }
 
 data Running { setup: Setup, batch_number: Int }
@@ -47,6 +48,13 @@ fn start(is_layered: Bool) {
   hopper.load(batch)
   motor.set(setup.drive, paused: false)
   (@running, @turns) = (Running { setup, batch_number: batch.number }, 0.0)
+}
+
+pub fn set_up_again(setup: Setup) {
+  abandon(:earlier_setup)
+  workshop.fit_sets(setup.sets)
+  hopper.load(hopper.batch_for(setup, :set_up_again))
+  motor.set(setup.drive, paused: true)
 }
 
 pub fn abandon(cause: Cause) {

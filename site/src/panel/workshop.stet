@@ -42,9 +42,11 @@ fn fit(set: List<Paddle>) {
 }
 
 pub fn fit_only(set: List<Paddle>) {
-  @history.change(edit @sets, (edit all) => {
-    all = if set.is_empty() { [] } else { [set] }
-  })
+  fit_sets(if set.is_empty() { [] } else { [set] })
+}
+
+pub fn fit_sets(wanted: List<List<Paddle>>) {
+  @history.change(edit @sets, (edit all) => { all = wanted })
 }
 
 pub view Controls() {
