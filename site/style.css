@@ -61,17 +61,30 @@ aside section > * { margin: 0; }
 .trial-progress button { flex: none; padding: 0 0.8rem; }
 .panels .trial-news { min-height: 2lh; color: var(--foreground); }
 
-.results { font-size: 0.82rem; font-variant-numeric: tabular-nums; }
-.results tbody tr:has(.design) { display: grid; grid-template: "design result result" "settings settings again" / auto 1fr auto; align-items: center; gap: 0.2rem 0.5rem; padding: 0.5rem 0.4rem; }
+.curves { width: 100%; max-height: 14rem; background: #0d1016; border-radius: 6px; font-size: 10px; }
+.curves text { fill: var(--muted-foreground); dominant-baseline: central; }
+.curves line { stroke: #222936; }
+.curves .blended line { stroke: #3fe6b499; stroke-dasharray: 3 4; }
+.curves .blended text { fill: #3fe6b4; }
+.curve polyline { fill: none; stroke: currentColor; stroke-linejoin: round; }
+.curve :is(text, circle) { fill: currentColor; font-size: 11px; }
+.curve .pointer { stroke-width: 0.6; stroke-dasharray: 1 2; }
+.curve.shown { font-weight: 700; }
+.curve.shown .scores { stroke-width: 2.2; }
+
+.results { font-variant-numeric: tabular-nums; }
+.results tbody tr:has(.design) { display: grid; grid-template: "design result result" "settings settings again" / auto 1fr auto; align-items: center; gap: 0.2rem 0.5rem; margin: 0; padding: 0.5rem 0.2rem; font-size: 0.82rem; }
 .results td { width: auto; min-width: 0; margin: 0; padding: 0; white-space: normal; }
 .results td::before { display: none; }
 .results td:has(.design) { grid-area: design; display: flex; align-items: center; gap: 0.35rem; }
 .results td:has(.trial-result) { grid-area: result; }
 .results td:has(.trial-settings) { grid-area: settings; color: var(--muted-foreground); }
 .results td:has(.again) { grid-area: again; }
-.results .again { padding: 0 0.5rem; font-size: inherit; font-weight: 400; }
+.results .again { padding: 0 0.4rem; font-size: inherit; font-weight: 400; }
+.trial-number { min-width: 1.9rem; padding: 0 0.3rem; font-weight: 700; }
+.trial-number[aria-pressed="true"] { box-shadow: inset 0 0 0 1.5px currentColor; }
 .trial-result strong { font-size: 1.05rem; }
-.trial-settings { font-size: 0.75rem; }
+.trial-settings { font-size: 0.72rem; line-height: 1.35; }
 .design { width: 2.6rem; fill: none; }
 .design circle { fill: #0d1016; stroke: #b98a3a; stroke-width: 8; }
 .design polyline { stroke: #d5d9e2; stroke-width: 8; stroke-linecap: round; }
@@ -80,6 +93,7 @@ aside section > * { margin: 0; }
 @media (min-width: 1080px) {
   .panels { display: flex; width: 38.5rem; }
   aside { flex: 20; padding-inline: 1rem; overflow-y: auto; }
+  .trials .results { flex: 1; min-height: 9rem; overflow-y: auto; }
   .trials { flex: 18.5; padding-inline: 1rem; overflow-y: auto; border-top: none; border-left: 1px solid #222936; }
 }
 

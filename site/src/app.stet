@@ -7,6 +7,7 @@ import widgets/tooltips
 import ./engine { Report }
 import ./machine { Machine }
 import ./panel/colors
+import ./panel/curves { Curves }
 import ./panel/experiments
 import ./panel/hand
 import ./panel/hopper
@@ -127,6 +128,7 @@ view Page() {
       </aside>
       <section class="trials" aria-label="Trials">
         <trials.Controls/>
+        <Curves/>
         <Results/>
       </section>
     </div>

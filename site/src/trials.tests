@@ -1,5 +1,5 @@
 import math { tau }
-import test_tabs { BrowserTab, css, open_tab, role, wait }
+import test_tabs { BrowserTab, css, open_blank_tab, open_tab, role, wait }
 import ./rules/beads { direction, point }
 import ./viewer {
   bead_counts, census, colors_near, draw_floor, draw_spokes, fitted_count, held_line, open_drum,
@@ -8,11 +8,16 @@ import ./viewer {
 
 with test_tabs
 
-// Nothing is drawn, and half the frames are enough for the drum to keep up.
+// Painting is most of a test's time. So the window is a phone's, the drum isn't drawn, and there
+// are just enough frames for it to keep up.
 fn open_unseen_drum() -> BrowserTab {
-  tab = open_drum()
+  tab = open_blank_tab()
+  tab.add_gpu()
   tab.set_gpu_drawing(false)
   tab.set_frame_rate(30)
+  tab.resize(360, 600)
+  tab.visit("/")
+  wait(100ms)
   tab
 }
 
@@ -69,6 +74,19 @@ fn ShownRow.turns(self) -> F64 {
 fn leaders(tab: BrowserTab) -> List<Int> {
   rows(tab).filter(row => row.is_leader).map(row => row.number)
 }
+
+// The chart's curves by their labels, each as its points.
+fn curves(tab: BrowserTab) -> Map<Text, Text> {
+  var found = Map<Text, Text>()
+  for i, label in tab.texts(css(".curve text")) {
+    line = css(":nth-child({i + 1} of .curve) > .scores")
+    found[label] = tab.attribute(line, "points") else panic("a curve has no points")
+  }
+
+  found
+}
+
+fn charted(tab: BrowserTab) -> List<Text> { tab.texts(css(".curve text")).sorted() }
 
 test "a trial ends a pause, shows its progress, pauses at five turns and announces its figures" {
   set_time_limit(12m)
@@ -282,10 +300,11 @@ test "eleven runs of a trial have the same figures, whatever goes on that doesn'
 
     finish(tab)
     expect Set.of(rows(tab).map(row => (row.result, row.story, row.settings))).size == 1
+    expect Set.of(curves(tab).values()).size == 1
   }
 
   expect rows(tab).map(row => row.number) == [11, 10, 9, 8, 7, 6, 5, 4, 3, 1]
-  expect leaders(tab) == [1]
+  expect leaders(tab) == [1] and curves(tab).size == 10
 }
 
 test "Set up again puts back a row's settings and its paddles in their sets, and Undo takes those back" {
@@ -313,4 +332,101 @@ test "Set up again puts back a row's settings and its paddles in their sets, and
   expect fitted_count(tab) == "24 fitted"
   for _ in 0..2 { tab.click("Undo") }
   expect fitted_count(tab) == "5 fitted"
+}
+
+test "Scoops lead a bare drum at making a blend and at keeping one, and repeat their figures" {
+  set_time_limit(40m)
+  tab = open_unseen_drum()
+  for button in ["Mill", "Clear", "Make a blend"] { tab.click(button) }
+  wait(74s)
+  expect rows(tab) == [] and charted(tab) == ["Now"]
+  finish(tab)
+  expect is_on(tab, "Pause") and total_turns(tab) == 5.0 and census(tab) == "3,189 small, 805 large"
+  bare = rows(tab)[0]
+  expect 38 <= bare.percent() <= 52 and bare.story == "Never blended" and not bare.is_leader
+
+  for button in ["Hurry", "Scoops"] { tab.click(button) }
+  run_trial(tab, "Make a blend")
+  scooped = rows(tab)[0]
+  expect 78 <= scooped.percent() <= 88 and scooped.story.starts_with("Blended at ")
+  expect 0.8 <= scooped.turns() <= 2.2 and leaders(tab) == [2] and charted(tab) == ["1", "2"]
+
+  for button in ["Hurry", "Storm", "Pour large"] { tab.click(button) }
+  wait(5s)
+  point_at(tab, point(0.0, 0.0))
+  tab.pointer_down()
+  wait(300ms)
+  tab.pointer_up()
+  tab.click("Set up again: trial 2")
+  wait(100ms)
+  expect is_on(tab, "Pause") and shown_score(tab) < 10 and fitted_count(tab) == "5 fitted"
+  expect tab.value("Fill") == "35" and tab.value("Small beads' share") == "45"
+  expect tab.is_visible("4.0 rpm") and census(tab) == "3,098 small, 773 large"
+
+  for button in ["Make a blend", "Pause", "All alike", "Pause", "Hurry", "Hurry", "Hurry"] {
+    tab.click(button)
+    wait(1100ms)
+  }
+
+  finish(tab)
+  expect rows(tab)[0] == ShownRow { ..scooped, number: 3, is_leader: false } and leaders(tab) == [2]
+  expect curves(tab).get("3") == curves(tab).get("2") and charted(tab) == ["1", "2", "3"]
+  expect curves(tab).get("3") != curves(tab).get("1")
+
+  run_trial(tab, "Keep a blend")
+  expect 77 <= rows(tab)[0].percent() <= 88 and leaders(tab) == [2] and charted(tab) == ["4"]
+  tab.click("Clear")
+  run_trial(tab, "Keep a blend")
+  lost = rows(tab)[0]
+  expect 35 <= lost.percent() <= 48 and lost.story.starts_with("Fell under 75% at ")
+  expect lost.turns() <= 1.0 and leaders(tab) == [4, 2]
+}
+
+test "the chart has the running trial or else the chosen row, with its rivals and its own scores" {
+  set_time_limit(12m)
+  tab = open_quick_drum()
+  for button in ["Make a blend", "Keep a blend"] { run_trial(tab, button) }
+  expect charted(tab) == ["2"] and tab.texts(css(".curves .blended")) == ["75%"]
+
+  // The plot is 120 high and 200 wide, and its corner at 0% and no turns is at 32,130.
+  points = (curves(tab).get("2") else "").words().list()
+  expect points.size == 101 and points[100] == "232,{130 - shown_score(tab) * 120 / 100}"
+
+  tab.press_in("Chart trial 1", "space")
+  expect charted(tab) == ["1"] and is_on(tab, "Chart trial 1") and not is_on(tab, "Chart trial 2")
+  tab.click("Keep a blend")
+  wait(1s)
+  expect charted(tab) == ["2", "Now"] and tab.texts(css(".curve.shown")) == ["Now"]
+  expect (curves(tab).get("2") else "").starts_with(curves(tab).get("Now") else "none")
+  tab.click("Stop")
+  expect charted(tab) == ["1"]
+  run_trial(tab, "Keep a blend")
+  expect charted(tab) == ["2", "3"] and tab.texts(css(".curve.shown")) == ["3"]
+}
+
+test "the trials show on a laptop without scrolling, fit a phone, and never cover the drum" {
+  set_time_limit(12m)
+  tab = open_quick_drum()
+  run_trial(tab, "Make a blend")
+  tab.click("Make a blend")
+  tab.resize(1200, 760)
+  for target in [
+    "Keep a blend", "Make a blend", role(:progressbar), "Stop", css(".results tbody tr"),
+  ] {
+    box = tab.bounding_box(target)
+    expect 0.0 <= box.y and box.y + box.height <= 760.0 and box.x + box.width <= 1200.0
+    expect not box.overlaps(tab.bounding_box(css("canvas")))
+  }
+
+  for (width, height) in [(360, 740), (740, 360), (900, 570), (1200, 760)] {
+    tab.resize(width, height)
+    for part in ["html", ".panels", "aside", ".trials", ".results"] {
+      expect not tab.overflows_horizontally(css(part))
+    }
+
+    expect not tab.bounding_box(css(".panels")).overlaps(tab.bounding_box(css("canvas")))
+    for button in ["Set up again: trial 1", "Chart trial 1", "Make a blend", "Stop"] {
+      tab.click(button)
+    }
+  }
 }

@@ -4,6 +4,7 @@ import extra/data_table
 import ../rules/beads { wall_radius }
 import ../rules/paddles { Paddle }
 import ../rules/standings { Row, is_leader }
+import ./curves { hue_of }
 import ./figures
 import ./trials
 
@@ -49,7 +50,15 @@ pub view Results() {
 view Design(row: Row) {
   live fitted = row.setup.paddles()
 
-  <b class="trial-number">"{row.number}"</b>
+  <button
+    class="small trial-number"
+    aria-label="Chart trial {row.number}"
+    aria-pressed={row.number == trials.chosen_number}
+    style.color="hsl({hue_of(row.number)} 75% 70%)"
+    on.click={trials.choose(row.number)}
+  >
+    "{row.number}"
+  </button>
   <svg
     class="design"
     viewBox="-160 -160 320 320"

@@ -1,6 +1,7 @@
 // Starts and abandons trials, and keeps those that end. The machine takes their scores.
 import icons { Icon }
 import ../engine { Engine }
+import ../rules/mixing { Percent }
 import ../rules/standings { Setup, Standings }
 import ../rules/trial { Trial, turns_in_trial }
 import ./figures
@@ -24,11 +25,35 @@ data Running { setup: Setup, batch_number: Int }
 
 var running: Running? = none
 var turns = 0.0
+var scores: List<Percent> = []
 var news = ""
 
 pub var ended = Standings()
+pub var chosen_number = 0
 
 pub live is_running = @running is not none
+
+// The running trial has no number yet. `is_shown` tells the chart's own trial from its rivals.
+pub data Curve { number: Int?, scores: List<Percent>, is_shown: Bool }
+
+pub live curves = find_curves()
+
+fn find_curves() -> List<Curve> {
+  recipe = (@running?.setup else @ended.row(@chosen_number)?.setup)?.recipe else return []
+  var all = @ended.rows.filter(row => row.is_for(recipe)).map(row => Curve {
+    number: row.number,
+    scores: row.scores,
+    is_shown: not @is_running and row.number == @chosen_number,
+  })
+
+  if @is_running {
+    all.insert(0, Curve { number: none, scores: @scores, is_shown: true })
+  }
+
+  all
+}
+
+pub fn choose(number: Int) { @chosen_number = number }
 
 fn start(is_layered: Bool) {
   setup = Setup { sets: workshop.sets, recipe: hopper.recipe(is_layered), drive: motor.setting }
@@ -38,7 +63,7 @@ fn start(is_layered: Bool) {
   }
 
   batch = hopper.batch_for(setup, :trial(setup.drive.spin()))
-  if Engine(batch.recipe, batch.seed, batch.paddles).report().mixing.overall is none {
+  first_score = Engine(batch.recipe, batch.seed, batch.paddles).report().mixing.overall else {
     @news = "There can be no trial, since these paddles would leave nothing to mix."
     return
   }
@@ -47,7 +72,7 @@ fn start(is_layered: Bool) {
   abandon(:another_trial)
   hopper.load(batch)
   motor.set(setup.drive, paused: false)
-  (@running, @turns) = (Running { setup, batch_number: batch.number }, 0.0)
+  (@running, @turns, @scores) = (Running { setup, batch_number: batch.number }, 0.0, [first_score])
 }
 
 pub fn set_up_again(setup: Setup) {
@@ -85,10 +110,12 @@ pub fn follow(latest: Trial?) {
   // A poured bead is the one disturbance that only the machine can see.
   run = latest else return abandon(@change else :bead)
   @turns = run.turns
+  if run.scores.size > @scores.size { @scores = run.scores }
   if not run.is_over() { return }
 
   @running = none
   @ended.add(setup, run)
+  choose(@ended.count)
   @news = figures.announcement(@ended.rows[0])
   motor.set(setup.drive, paused: true)
 }
@@ -111,7 +138,7 @@ pub view Controls() {
       <span>"{@turns.to_fixed(2)} of {turns_in_trial} turns"</span>
       <button on.click={abandon(:stop)}>"Stop"</button>
     } else {
-      <span>"Start blended or in layers, and test your paddles."</span>
+      <span>"Start blended, or start in layers."</span>
     }
   </div>
   <p class="trial-news" role="status">{@news}</p>
