@@ -430,3 +430,20 @@ test "the trials show on a laptop without scrolling, fit a phone, and never cove
     }
   }
 }
+
+test "the order in which the paddles were drawn makes no difference" {
+  set_time_limit(12m)
+  tab = open_quick_drum()
+  tab.click("Pause")
+  places = [point(0.0, -100.0), point(6.0, -110.0), point(-70.0, 70.0)]
+  for order in [places.reversed(), places.map(at => at)] {
+    // A refill puts the paused drum back at the same angle.
+    tab.click("Refill blended")
+    wait(100ms)
+    for at in order { tap_at(tab, at) }
+    run_trial(tab, "Keep a blend")
+    tab.click("Clear")
+  }
+
+  expect charted(tab) == ["1", "2"] and curves(tab).get("1") == curves(tab).get("2")
+}

@@ -2,7 +2,7 @@
 import icons { Icon }
 import ../engine { Census }
 import ../rules/filling { FillPercent, Recipe, SharePercent }
-import ../rules/paddles { Paddle }
+import ../rules/paddles { Paddle, in_fixed_order }
 import ../rules/standings { Setup }
 import ../rules/trial { trial_seed }
 import ./workshop
@@ -24,6 +24,9 @@ var fill: FillPercent = 55
 var small: SharePercent = 45
 
 pub var batch = Batch { recipe: Recipe { fill: @fill, small: @small }, seed: 1 }
+
+// The paddles that are fitted. They stay in a trial's order until they change.
+pub live fitted = if in_fixed_order(workshop.fitted) == @batch.paddles { @batch.paddles } else { workshop.fitted }
 
 pub fn recipe(is_layered: Bool) -> Recipe { Recipe { fill: @fill, small: @small, is_layered } }
 

@@ -88,7 +88,7 @@ pub fn abandon(cause: Cause) {
 
 fn change_since(begun: Running) -> Cause? {
   if hopper.batch.number != begun.batch_number { return :refill }
-  if workshop.fitted != begun.setup.paddles() { return :paddles }
+  if hopper.fitted != hopper.batch.paddles { return :paddles }
   if motor.setting.notch != begun.setup.drive.notch { return :speed }
   if motor.setting.is_reversed != begun.setup.drive.is_reversed { return :direction }
   none

@@ -38,6 +38,12 @@ pub fn Paddle.repeated(self, count: Size) -> List<Paddle> {
   })
 }
 
+// Beads meet the pegs one after another, so the order of the paddles changes how a drum runs. This
+// order depends on nothing but their shapes.
+pub fn in_fixed_order(all: [Paddle]) -> List<Paddle> {
+  all.sorted_by(paddle => paddle.pegs.map(peg => (peg.x, peg.y)))
+}
+
 pub fn pegs_of(all: [Paddle]) -> List<Bead> {
   all.flat_map(paddle => paddle.pegs.map(at => Bead { size: peg_size, at }))
 }

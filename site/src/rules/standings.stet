@@ -2,7 +2,7 @@
 import ./drive { Drive }
 import ./filling { Recipe }
 import ./mixing { Percent }
-import ./paddles { Paddle }
+import ./paddles { Paddle, in_fixed_order }
 import ./trial { Outcome, Trial }
 
 const rows_kept = 10
@@ -10,7 +10,7 @@ const rows_kept = 10
 // All that a trial's figures depend on. The paddles are in their sets, as they were drawn.
 pub data Setup { sets: List<List<Paddle>>, recipe: Recipe, drive: Drive }
 
-pub fn Setup.paddles(self) -> List<Paddle> { @sets.flat_map(set => set) }
+pub fn Setup.paddles(self) -> List<Paddle> { in_fixed_order(@sets.flat_map(set => set)) }
 
 pub data Row { key number: Int, setup: Setup, scores: List<Percent>, outcome: Outcome }
 
