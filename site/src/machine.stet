@@ -5,6 +5,7 @@ import ./engine { Engine, Report, is_report_on, is_snapshot_of }
 import ./panel/hopper { Batch }
 import ./picture/ring { Ring }
 import ./picture/scene { Choices }
+import ./replay { Replay }
 import ./rules/barrier { is_under }
 import ./rules/beads { BeadSize, Point }
 import ./rules/flow { step_seconds }
@@ -16,6 +17,8 @@ const beats_per_report = 12
 
 // The motor changes its spin by at most this much in a step, so that it starts and stops smoothly.
 const spin_change = 0.03
+
+spec data Steps { count: Int = 0 }
 
 pub type Machine {
   engine: Engine,
@@ -33,6 +36,7 @@ pub type Machine {
 
   // A trial is dropped as soon as it's disturbed. One that's over is kept until the next beat.
   pub readonly trial: Trial?,
+  steps_since_refill: ProofOnly<Steps> = proof_only(Steps {}),
 }
   // The beads meet the paddles that were last fitted, even after a refill.
   claim identical(@engine.barrier.fitted, @fitted)
@@ -41,6 +45,20 @@ pub type Machine {
   // From a refill until the paddles change, no bead's center is under one.
   claim if @has_paddles_of_refill {
     every bead in @engine.drum.beads { not is_under(bead.at, @engine.barrier.pegs) }
+  }
+  // A jam ends a trial at once.
+  claim if @trial is some(run) { run.is_jammed == @engine.drum.is_jammed() }
+  // A trial's beads and scores come from its batch alone, so nothing has disturbed one that's here.
+  claim if @trial is some(run) {
+    @steps_since_refill.count >= 0
+      and @batch.purpose is :trial(wanted)
+      and identical(
+        replay.after(
+          @steps_since_refill.count,
+          replay.begun(@batch.recipe, @batch.seed, @batch.paddles, wanted),
+        ),
+        some(Replay { drum: @engine.drum, barrier: @engine.barrier, spin: @spin, trial: run }),
+      )
   }
 
 pub fn Machine.new(batch: Batch) -> Machine {
@@ -68,20 +86,23 @@ pub fn Machine.load(edit self, batch: Batch) {
   // A refill ends any jam.
   claim batch == old @batch or not @engine.drum.is_jammed()
 
+  // It starts a trial just if it's for one.
+  claim batch == old @batch or (@trial is not none) == (batch.purpose is :trial(_))
+
   if batch == @batch { return }
   (@batch, @fitted) = (batch, batch.paddles)
   @engine = Engine(batch.recipe, batch.seed, batch.paddles)
   @has_paddles_of_refill = proof_only(true)
   @report = @engine.report()
   (@book, @turns_since_report, @earned_since_report) = (Logbook(), 0.0, 0.0)
-  @trial = trial_for(batch, @report)
+  (@trial, @steps_since_refill) = (trial_for(batch, @report), proof_only(Steps {}))
   if batch.purpose is not :play { @spin = 0.0 }
 }
 
 pub fn Machine.fit(edit self, wanted: List<Paddle>) {
   claim identical(@engine.drum, old @engine.drum) and identical(@book, old @book)
   claim @fitted == wanted or identical(@fitted, wanted)
-  claim if wanted == old @fitted { identical(self, old self) }
+  claim if wanted == old @fitted { identical(self, old self) } else { @trial is none }
 
   if wanted == @fitted { return }
   @fitted = wanted
@@ -96,6 +117,7 @@ pub fn Machine.dye(edit self, times: Int) {
   // Dyeing leaves the drum, its score and its chart alone.
   claim identical(@engine.drum, old @engine.drum)
   claim identical(@report, old @report) and identical(@book, old @book)
+  claim identical(@trial, old @trial)
 
   if replace(edit @times_dyed, times) != times { @engine.dye() }
 }
@@ -109,6 +131,9 @@ pub fn Machine.pour(edit self, size: BeadSize, at: Point) {
 
   // So are a jam and the chart.
   claim @is_jammed() == old @is_jammed() and identical(@book, old @book)
+
+  // A trial is dropped just if a bead went in.
+  claim identical(@trial, if @engine.drum.beads.size == before.size { old @trial } else { none })
 
   count = @engine.bead_count()
   @engine.pour(size, at)
@@ -151,34 +176,29 @@ pub fn Machine.beat(edit self, steps: Int, wanted_spin: F64) {
   claim if steps == 0 and not old @is_jammed() { not @is_jammed() }
   claim if old @is_jammed() and @beats % 12 != 0 { @is_jammed() }
 
+  // A trial goes on at any pace until it's over, unless the motor is set to something else.
+  claim (@trial is not none)
+    == (old @trial is some(run) and not run.is_over() and run.spin == wanted_spin)
+
   if @trial is some(run) and (run.is_over() or run.spin != wanted_spin) { @trial = none }
 
   for step in 0..steps {
+    invariant not @has_ended_trial()
     invariant if old @is_jammed() { @engine.drum.is_jammed() }
     invariant if step == 0 { identical(@engine.drum, old @engine.drum) }
 
-    @spin += (wanted_spin - @spin).clamp(-spin_change, spin_change)
-    @engine.step(@spin)
-    turned = @spin.abs() * step_seconds / tau
-    @turns_since_report += turned
-
-    // A jam also drops what was earned since the last score, or Held would grow after it began.
-    @earned_since_report = if @engine.is_jammed() { 0.0 } else { @earned_since_report + turned }
-
-    // A trial goes by steps and not by beats, so that Hurry and pauses make no difference to it.
-    if edit @trial is some(run) {
-      run.follow(turned, @engine.is_jammed(), () => @engine.report().mixing.overall)
-      if run.is_over() { break }
-    }
+    @step(wanted_spin)
+    if @has_ended_trial() { break }
   }
 
   @beats += 1
-  is_due = @beats % beats_per_report == 0
 
   // The drum pauses after a trial, which would leave its last turns out of the logbook.
-  if is_due or @has_ended_trial() {
+  if @beats % beats_per_report == 0 or @has_ended_trial() {
     @report = @engine.report()
-    if is_due { @engine.review_jam(@spin) }
+
+    // A trial's drum is only jammed if it has jammed in this very step.
+    if @trial is none { @engine.review_jam(@spin) }
     if steps > 0 {
       @book.record(@report.mixing.overall else 0, @turns_since_report, @earned_since_report)
       (@turns_since_report, @earned_since_report) = (0.0, 0.0)
@@ -186,6 +206,32 @@ pub fn Machine.beat(edit self, steps: Int, wanted_spin: F64) {
   }
 
   @ring.follow(@report.mixing, step_seconds)
+}
+
+fn Machine.step(edit self, wanted_spin: F64) {
+  require not @has_ended_trial()
+  spec before = old @engine.drum.beads
+
+  claim @engine.drum.beads.size == before.size
+  claim every i, bead in @engine.drum.beads { bead.size == before[i].size }
+  claim if old @is_jammed() { @is_jammed() }
+  claim identical(@book, old @book) and identical(@report, old @report) and @beats == old @beats
+  claim (@trial is none) == (old @trial is none)
+
+  // A trial's own setting is used, so that nothing from outside it reaches the drum.
+  @spin += ((@trial?.spin else wanted_spin) - @spin).clamp(-spin_change, spin_change)
+  @engine.step(@spin)
+  @steps_since_refill = proof_only(Steps { count: @steps_since_refill.count + 1 })
+  turned = @spin.abs() * step_seconds / tau
+  @turns_since_report += turned
+
+  // A jam also drops what was earned since the last score, or Held would grow after it began.
+  @earned_since_report = if @engine.is_jammed() { 0.0 } else { @earned_since_report + turned }
+
+  // A trial goes by steps and not by beats, so that Hurry and pauses make no difference to it.
+  if edit @trial is some(run) {
+    run.follow(turned, @engine.is_jammed(), () => @engine.report().mixing.overall)
+  }
 }
 
 pub fn Machine.draw(self, canvas: HTMLCanvasElement, choices: Choices) {

@@ -26,7 +26,11 @@ var small: SharePercent = 45
 pub var batch = Batch { recipe: Recipe { fill: @fill, small: @small }, seed: 1 }
 
 // The paddles that are fitted. They stay in a trial's order until they change.
-pub live fitted = if in_fixed_order(workshop.fitted) == @batch.paddles { @batch.paddles } else { workshop.fitted }
+pub live fitted = if in_fixed_order(workshop.fitted) == @batch.paddles {
+  @batch.paddles
+} else {
+  workshop.fitted
+}
 
 pub fn recipe(is_layered: Bool) -> Recipe { Recipe { fill: @fill, small: @small, is_layered } }
 

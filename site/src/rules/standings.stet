@@ -38,20 +38,63 @@ pub fn Standings.row(self, number: Int) -> read Row? {
 
 pub fn Standings.add(edit self, setup: Setup, ended: Trial) {
   require ended.is_over()
+  spec before = old @rows
+
+  // The new row is first, with the next number and the trial's own figures.
+  claim @count == old @count + 1 and @rows.size == min(before.size + 1, 10)
+  claim @rows[0].number == @count and identical(@rows[0].setup, setup)
+  claim identical(@rows[0].scores, ended.scores)
+  claim identical(some(@rows[0].outcome), ended.outcome(setup.recipe.is_layered))
+
+  // No other row changes. Of eleven, the oldest that isn't a Leader goes.
+  claim if before.size < 10 { identical(@rows[1..], before) }
+  claim if before.size == 10 {
+    any gone in 0..10 {
+      identical(@rows[1..], before[..gone] + before[gone + 1..])
+        and not leads(before[gone], [@rows[0]] + before)
+        and every older in gone + 1..10 { leads(before[older], [@rows[0]] + before) }
+    }
+  }
 
   outcome = ended.outcome(setup.recipe.is_layered) else panic("the trial is over")
   @count += 1
-  var all = [Row { number: @count, setup, scores: ended.scores, outcome }] + @rows
-  if all.size > rows_kept {
-    oldest = all.find_last_where(row => not is_leader(row, all))
+  newest = Row { number: @count, setup, scores: ended.scores, outcome }
+  if @rows.size == rows_kept {
+    all = [newest] + @rows
+    oldest = @rows.find_last_where(row => not is_leader(row, all))
       else panic("each Leader has a rival that isn't one")
-    _ = all.remove(oldest)
+    _ = @rows.remove(oldest)
   }
 
-  @rows = all
+  @rows.insert(0, newest)
+}
+
+// It has a rival with a result, and it beats each one, or ties with it and came first.
+spec fn leads(row: Row, all: [Row]) -> Bool {
+  row.outcome is :finished(own)
+    and (any other in all { are_rivals(row, other) and other.outcome is :finished(_) })
+    and every other in all {
+      if are_rivals(row, other) and other.outcome is :finished(theirs) {
+        own.average > theirs.average
+          or (own.average == theirs.average and row.number < other.number)
+      }
+    }
+}
+
+spec fn are_rivals(a: Row, b: Row) -> Bool {
+  (one, other) = (a.setup.recipe, b.setup.recipe)
+  a.number != b.number
+    and one.fill == other.fill
+    and one.small == other.small
+    and one.is_layered == other.is_layered
 }
 
 pub fn is_leader(row: Row, all: [Row]) -> Bool {
+  claim result == leads(row, all)
+
+  // A drum that mixed nothing because it was stuck never looks like the best design.
+  claim if row.outcome is :jammed(_) { not result }
+
   own = row.average() else return false
   var has_rival = false
   for other in all {
@@ -62,4 +105,10 @@ pub fn is_leader(row: Row, all: [Row]) -> Bool {
   }
 
   has_rival
+}
+
+pub proof fn rivals_have_one_leader(a: Row, b: Row, all: [Row]) {
+  require (any row in all { identical(row, a) }) and any row in all { identical(row, b) }
+
+  claim if are_rivals(a, b) { not (is_leader(a, all) and is_leader(b, all)) }
 }

@@ -35,6 +35,12 @@ pub fn turns_at(index: Int) -> F64 { F64(index) / F64(scores_per_turn) }
 // scores.
 pub fn Trial.follow(edit self, turned: F64, is_jammed: Bool, take_score: fn() -> Percent?) {
   require not @is_over()
+  spec before = old @scores
+
+  // The scores so far are kept, and there's one more once the next twentieth of a turn is done.
+  claim @scores.size == before.size + Int(@turns >= F64(before.size) / 20.0)
+  claim identical(@scores[..before.size], before)
+  claim @is_jammed == is_jammed
 
   @turns += turned
   @is_jammed = is_jammed
