@@ -85,6 +85,7 @@ aside section > * { margin: 0; }
 .trial-number[aria-pressed="true"] { box-shadow: inset 0 0 0 1.5px currentColor; }
 .trial-result strong { font-size: 1.05rem; }
 .trial-settings { font-size: 0.72rem; line-height: 1.35; }
+.trial-settings span { white-space: nowrap; }
 .design { width: 2.6rem; fill: none; }
 .design circle { fill: #0d1016; stroke: #b98a3a; stroke-width: 8; }
 .design polyline { stroke: #d5d9e2; stroke-width: 8; stroke-linecap: round; }

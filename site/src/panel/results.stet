@@ -91,6 +91,6 @@ view Settings(row: Row) {
 
   <div class="trial-settings">
     "{figures.start_title(recipe.is_layered)}, {drive.rpm().to_fixed(1)} rpm {way}, "
-    "Fill {recipe.fill}%, Small {recipe.small}%"
+    <span>"Fill {recipe.fill}%, Small {recipe.small}%"</span>
   </div>
 }

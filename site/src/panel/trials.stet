@@ -105,7 +105,7 @@ task watch_the_panel {
 
 // `latest` is the machine's trial, after a beat.
 pub fn follow(latest: Trial?) {
-  setup = copy @running?.setup else return
+  if not @is_running { return }
 
   // A poured bead is the one disturbance that only the machine can see.
   run = latest else return abandon(@change else :bead)
@@ -113,7 +113,7 @@ pub fn follow(latest: Trial?) {
   if run.scores.size > @scores.size { @scores = run.scores }
   if not run.is_over() { return }
 
-  @running = none
+  setup = @running.take()?.setup else panic("a trial is running")
   @ended.add(setup, run)
   choose(@ended.count)
   @news = figures.announcement(@ended.rows[0])
