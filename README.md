@@ -15,7 +15,7 @@ It needs a browser that has WebGPU.
 
     stet run      # serves it at http://127.0.0.1:8080
     stet prove    # proves the claims
-    stet test     # runs the tests, which take several minutes and need Chromium
+    stet test     # runs the tests, which take about a quarter of an hour and need Chromium
 
 ## Trials
 
@@ -24,6 +24,7 @@ It needs a browser that has WebGPU.
 - At 0 rpm, or if the refill would have no score, the page says why there can be no trial. Nothing changes, so a trial that's running goes on.
 - Pause, Hurry, Copies, the colors and a dropped stroke don't disturb it. Nor does a press that changes nothing, such as Fins when they're fitted already, or pouring where no bead fits.
 - Stop abandons it. So does a change of paddles, speed or direction, a poured bead, a refill, an experiment, "Set up again" or another trial. It leaves no row, the page says why, and the action has its usual effect. Stop doesn't pause the drum.
+- The order in which paddles were drawn makes no difference. Their exact places do, so use "Set up again" to repeat a design that was drawn by hand.
 
 **Its figures.** It takes a score at its start, and at the step that completes each twentieth of a turn, which makes 101. A moment with no score counts as 0.
 
@@ -39,7 +40,13 @@ It needs a browser that has WebGPU.
 - The chart shows the running trial, marked "Now", or else the chosen row, along with its rivals. Press a row's number to choose it. Each new row is chosen as it's added.
 - "Set up again" puts back a row's paddles, Fill, Small, speed and direction, refills as that trial began, and pauses with the drum at rest. It starts no trial. Undo takes back the change of paddles.
 
+The trials have a column of their own in a window that's at least 1080 wide. In a narrower one they come after the other controls.
+
 ## The rules that it keeps
+
+**A trial is fair, and can be repeated.** In one browser, the same paddles, Fill, Small, start, speed and direction give the same scores and figures. It's proved that after every step, a trial's beads and scores are those of a replay that knows only its settings and its seed, and has no pauses, Hurry, colors, frames or earlier beads. It's also proved that no pace or color drops a trial, and that a refill, a poured bead and a change of paddles, speed or direction each do. That the page passes in the right settings and the one seed, and pauses at the end, is only tested. So are its refusals and its reasons.
+
+**A row comes only from an undisturbed trial, and never changes.** It's proved that a row is only made from a trial that's over, that its figures follow from its scores by the rules above, and that a jam ends a trial at once, with no result. It's proved that adding a row changes no other, reuses no number, and drops only the oldest of eleven that isn't a Leader. So is the rule for Leader, that rivals have at most one, and that a jammed trial never is one. That the page adds just the trials that end, and shows their figures, pictures and curves, is only tested, as is "Set up again".
 
 **Turning never loses or duplicates a bead.** It's proved that a step leaves as many beads of each size as there were, and changes no bead's size. It's also proved that every bead's center is inside the wall. That holds because the drum checks each move on every step, and refuses one that would end outside. Pouring is proved to leave the other beads as they were, and so is fitting paddles. That a new fill fits inside the wall is only tested.
 
@@ -69,7 +76,7 @@ It's proved that each step counts toward a jam by that rule, and that only a sco
 
 **The solid mass of a stopped drum is still.** Within 5 seconds of a drum without paddles coming to rest, no bead moves that's more than a sixth of the drum's width below the surface. That's only tested. With paddles, the beads around a buried hollow stay loose, and a few that are pinched between paddles may go on trembling.
 
-**The score comes from actual neighbors, and ignores the colors.** Two beads are neighbors if the gap between them is under half a small bead's width. The score is how often neighbors differ in size, as a share of how often they would by chance, rounded down, and up to 100%. It's proved that the search finds every pair of neighbors in the drum exactly once, and nothing else, and that the score and each wedge's score are exactly what trying every two beads would give. The score and the counts are proved to be taken from the drum's own beads, at each refill and five times a second. Beads have no color, and dyeing is proved to leave the drum, its score and its chart as they were. Which wedge a place is in is only tested, and so is that the page and the ring show these figures, whatever the palette.
+**The score comes from actual neighbors, and ignores the colors.** Two beads are neighbors if the gap between them is under half a small bead's width. The score is how often neighbors differ in size, as a share of how often they would by chance, rounded down, and up to 100%. It's proved that the search finds every pair of neighbors in the drum exactly once, and nothing else, and that the score and each wedge's score are exactly what trying every two beads would give. The score and the counts are proved to be taken from the drum's own beads, at each refill, five times a second, and as a trial ends. Beads have no color, and dyeing is proved to leave the drum, its score and its chart as they were. Which wedge a place is in is only tested, and so is that the page and the ring show these figures, whatever the palette.
 
 The proofs are about calls that return. All of the motion is only tested: that the surface slides, that a core and then petals form, that a still drum doesn't sort, that a paddle holds beads up, that beads fall through a narrow chute, that scoops make and keep a blend, that Sun's middle stays put, that Storm throws its beads, that no experiment jams in its first minute, and that a full drum without paddles goes on sliding. So is the page. Its tests look in the picture for the beads, the rim, the paddles, the ring and the sliding layer, and read its figures.
 
@@ -80,8 +87,8 @@ Only the sliding layer is simulated, as discs that collide. The faster they move
 The code is in site/src.
 
 - rules/ has the beads, their motion and the score. Start with drum.stet, which has the main claims. The lemmas are in rules/proofs/.
-- engine.stet runs the rules as Wasm, and machine.stet keeps it in step with the panel.
+- engine.stet runs the rules as Wasm, and machine.stet keeps it in step with the panel. It also runs a trial, which replay.stet defines for the proof.
 - picture/ has the shaders, and scene.stet there draws them from back to front.
 - panel/ has the controls, each with its own state, and app.stet puts the page together.
 
-The panel uses Stet's look, icons, tooltips and undo history. It has no table, menu, dialog or list for the other parts to fit. The drum's keys don't use widgets/shortcuts, which is for commands that work all over a page. The jam's notice isn't one of widgets/toasts, which go by a timer or a click, since it has to last just as long as the jam.
+The panel uses Stet's look, icons, tooltips and undo history, and the list of trials is a data_table, as cards. It has no menu or dialog for the other parts to fit, and Stet has no part for charts. A trial's news isn't a toast, which would go before someone came back to a long trial, and could cover the drum. The drum's keys don't use widgets/shortcuts, which is for commands that work all over a page. The jam's notice isn't one of widgets/toasts, which go by a timer or a click, since it has to last just as long as the jam.
