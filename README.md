@@ -6,7 +6,7 @@ A drum of large and small beads turns in the browser, drawn by WebGPU. The beads
 - **Draw paddles** by tapping or dragging in the drum, and try to hold the score at 75% or more. Each stroke is joined to the wall and copied around it. Time stands still while you draw. A paddle ends at 1.2 times the drum's width. The drum holds 24, and after that the oldest make room. Undo takes back any change to the paddles. They aren't kept after a reload.
 - **Use the keyboard** by tabbing to the drum. Arrows move the hand, Enter or Space puts it down or lifts it, and Escape drops a stroke.
 - **Choose the beads.** Set the fill and the share of small ones, which refills the drum, or pour in more by hand until it has about as much as Fill 85% gives.
-- **Choose the speed,** or reverse, pause or hurry the drum.
+- **Choose the speed,** or reverse, rock, pause or hurry the drum. The rules of Rock are under Rocking, below.
 - **Change the colors.** One choice dyes the beads in stripes, and one lights up the sliding layer.
 - **Start from an experiment:** Petals, Core, Sun, Mill or Storm.
 - **Put a design on trial,** and compare it with others. The rules are under Trials, below.
@@ -17,13 +17,28 @@ It needs a browser that has WebGPU.
     stet prove    # proves the claims
     stet test     # runs the tests, which take about a quarter of an hour and need Chromium
 
+## A question for the owner
+
+**Should a trial be able to rock?** The ticket for Rock doesn't mention trials, and it must hold that the same paddles, Fill, Small, start, speed and direction always give the same figures. A trial that rocked would break that, so a trial switches Rock off. To compare rocking in the list, Rock would have to join those six settings, and be shown in each row.
+
+## Rocking
+
+Rock is on or off, and is off when the page opens. While it's on, the drum goes half a turn in the chosen direction, then back to where it began, and so on, at the chosen speed. Those two places are the ends.
+
+- On reaching an end, the drum slows and turns back as it does for Reverse. So it runs on past the end, by about a fifth of a turn at 20 rpm.
+- Switching Rock on begins the first swing from where the drum is. While it's on, so does a refill, or a press of Reverse, even in a pause or at 0 rpm. The swings never change the Reverse button.
+- A change of speed or paddles, a pause and pouring leave the ends alone, and the swing goes on afterward. So do Hurry, a stop at 0 rpm and a jam.
+- With Rock switched off, the drum goes on in the chosen direction. An experiment switches it off.
+- A trial always turns one way. Starting one switches Rock off, and the page says so. "Set up again" switches it off too. Switching it on abandons a trial.
+- Turning either way counts toward the total of turns, Held and Best. That includes the run past an end.
+
 ## Trials
 
-**Running one.** "Keep a blend" starts blended, and "Make a blend" starts in layers. A trial refills around the fitted paddles, at the chosen Fill and Small, and always with the same shuffle. Ordinary refills still differ. It ends any pause, and turns the drum from rest for five turns, at the chosen speed and direction. Then the drum pauses.
+**Running one.** "Keep a blend" starts blended, and "Make a blend" starts in layers. A trial refills around the fitted paddles, at the chosen Fill and Small, and always with the same shuffle. Ordinary refills still differ. It ends any pause, switches Rock off, and turns the drum from rest for five turns, at the chosen speed and direction. Then the drum pauses.
 
 - At 0 rpm, or if the refill would have no score, the page says why there can be no trial. Nothing changes, so a trial that's running goes on.
 - Pause, Hurry, Copies, the colors and a dropped stroke don't disturb it. Nor does a press that changes nothing, such as Fins when they're fitted already, or pouring where no bead fits.
-- Stop abandons it. So does a change of paddles, speed or direction, a poured bead, a refill, an experiment, "Set up again" or another trial. It leaves no row, the page says why, and the action has its usual effect. Stop doesn't pause the drum.
+- Stop abandons it. So does a change of paddles, speed or direction, switching Rock on, a poured bead, a refill, an experiment, "Set up again" or another trial. It leaves no row, the page says why, and the action has its usual effect. Stop doesn't pause the drum.
 - The order in which paddles were drawn makes no difference. Their exact places do, so use "Set up again" to repeat a design that was drawn by hand.
 
 **Its figures.** It takes a score at its start, and at the step that completes each twentieth of a turn, which makes 101. A moment with no score counts as 0.
@@ -38,7 +53,7 @@ It needs a browser that has WebGPU.
 - Rows with the same Fill, Small and start are rivals. Where two or more rivals in the list have results, the highest is Leader. Results are compared as they're shown, and the earlier wins a tie.
 - The list keeps ten rows. After an eleventh is added, the oldest that isn't then a Leader goes.
 - The chart shows the running trial, marked "Now", or else the chosen row, along with its rivals. Press a row's number to choose it. Each new row is chosen as it's added.
-- "Set up again" puts back a row's paddles, Fill, Small, speed and direction, refills as that trial began, and pauses with the drum at rest. It starts no trial. Undo takes back the change of paddles.
+- "Set up again" puts back a row's paddles, Fill, Small, speed and direction, switches Rock off, refills as that trial began, and pauses with the drum at rest. It starts no trial. Undo takes back the change of paddles.
 
 The trials have a column of their own in a window that's at least 1080 wide. In a narrower one they come after the other controls.
 
