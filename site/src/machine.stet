@@ -8,9 +8,11 @@ import ./picture/scene { Choices }
 import ./replay { Replay }
 import ./rules/barrier { is_under }
 import ./rules/beads { BeadSize, Point }
+import ./rules/drive { Rocking }
 import ./rules/flow { step_seconds }
 import ./rules/logbook { Logbook }
 import ./rules/paddles { Paddle }
+import ./rules/swing { Swing }
 import ./rules/trial { Trial }
 
 const beats_per_report = 12
@@ -28,6 +30,8 @@ pub type Machine {
   times_dyed: Int = 0,
   ring: Ring = Ring(),
   spin: F64 = 0.0,
+  rocking: Rocking? = none,
+  swing: Swing? = none,
   beats: Int = 0,
   turns_since_report: F64 = 0.0,
   earned_since_report: F64 = 0.0,
@@ -96,8 +100,17 @@ pub fn Machine.load(edit self, batch: Batch) {
   @report = @engine.report()
   (@book, @turns_since_report, @earned_since_report) = (Logbook(), 0.0, 0.0)
   (@trial, @steps_since_refill) = (trial_for(batch, @report), proof_only(Steps {}))
-  if batch.purpose is not :play { @spin = 0.0 }
+  if batch.purpose is not :play { (@spin, @rocking) = (0.0, none) }
+  @swing = first_swing(@rocking, @engine.angle())
 }
+
+// Begins to rock from where the drum is, or stops rocking, unless it has this request already.
+pub fn Machine.rock(edit self, wanted: Rocking?) {
+  if wanted == @rocking { return }
+  (@rocking, @swing, @trial) = (wanted, first_swing(wanted, @engine.angle()), none)
+}
+
+fn first_swing(wanted: Rocking?, angle: F64) -> Swing? { Swing(angle, try wanted?.is_reversed) }
 
 pub fn Machine.fit(edit self, wanted: List<Paddle>) {
   claim identical(@engine.drum, old @engine.drum) and identical(@book, old @book)
@@ -219,7 +232,9 @@ fn Machine.step(edit self, wanted_spin: F64) {
   claim (@trial is none) == (old @trial is none)
 
   // A trial's own setting is used, so that nothing from outside it reaches the drum.
-  @spin += ((@trial?.spin else wanted_spin) - @spin).clamp(-spin_change, spin_change)
+  var aim = @trial?.spin else wanted_spin
+  if edit @swing is some(swing) { aim = swing.steer(@engine.angle(), wanted_spin.abs()) }
+  @spin += (aim - @spin).clamp(-spin_change, spin_change)
   @engine.step(@spin)
   @steps_since_refill = proof_only(Steps { count: @steps_since_refill.count + 1 })
   turned = @spin.abs() * step_seconds / tau

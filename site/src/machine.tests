@@ -1,6 +1,7 @@
 import random
 import ./rules/barrier { Barrier }
 import ./rules/beads { point }
+import ./rules/bed
 import ./rules/drum { Drum }
 import ./rules/filling { Recipe }
 import ./rules/layer
@@ -176,6 +177,7 @@ test "a trial agrees with a slow model, whatever came before, through pauses, Hu
   set_time_limit(10m)
   (seed, rpm, fitted) = each((1, 20.0, paddles.scoops()), (2, -16.0, List<Paddle>()))
   var rng = random.new(seed), running = Machine(trial_batch(mill, paddles.fins(), 8.0))
+  if seed == 2 { running.rock(Rocking { is_reversed: false, number: 1 }) }
   for _ in 0..20 + rng.below(12) { running.beat(1, spin_of(8.0)) }
   running.pour(:large, point(0.0, -100.0))
 
@@ -185,6 +187,7 @@ test "a trial agrees with a slow model, whatever came before, through pauses, Hu
     expect running.trial is not none
     running.load(batch)
     running.fit(fitted)
+    running.rock(none)
     running.dye(rng.below(2))
     running.beat([0, 1, 3][rng.below(3)], spin_of(rpm))
   }
@@ -197,7 +200,7 @@ test "a trial agrees with a slow model, whatever came before, through pauses, Hu
   expect running.trial is none and running.angle() != ended.angle
 }
 
-type Disturbance = paddles | speed | direction | bead | refill | stop
+type Disturbance = paddles | speed | direction | rock | bead | refill | stop
 
 test "a disturbed trial is dropped for good, even in a pause" {
   var running = Machine(trial_batch(shallow, [], 20.0))
@@ -211,12 +214,14 @@ test "a disturbed trial is dropped for good, even in a pause" {
     :paddles => running.fit(paddles.fins())
     :speed => running.beat(0, spin_of(16.0))
     :direction => running.beat(0, spin_of(-20.0))
+    :rock => running.rock(Rocking { is_reversed: false, number: 1 })
     :bead => running.pour(:large, point(0.0, 0.0))
     :refill => running.load(Batch { recipe: shallow, seed: 2 })
     :stop => running.drop_trial()
   }
 
   running.fit([])
+  running.rock(none)
   running.beat(1, spin_of(20.0))
   expect running.trial is none
 }
@@ -240,4 +245,110 @@ test "an ordinary refill leaves the drum turning, and setting a trial up again s
   (purpose, spin) = each((hopper.Purpose.play, 0.2), (hopper.Purpose.set_up_again, 0.0))
   running.load(Batch { recipe: shallow, seed: 2, purpose })
   expect running.spin.is_near(spin, 1e-9) and running.trial is none
+}
+
+// A slow model of the motor. It knows where the first swing began, and whether it's going back.
+type Rocker {
+  angle: F64 = 0.25,
+  spin: F64 = 0.0,
+  way: F64 = 1.0,
+  began_at: F64? = none,
+  is_going_back: Bool = false,
+  ends_reached: Int = 0,
+  turns: F64 = 0.0,
+}
+
+fn Rocker.begin(edit self, is_on: Bool) {
+  @began_at = if is_on { @angle } else { none }
+  @is_going_back = false
+}
+
+fn Rocker.step(edit self, rpm: F64) {
+  if @began_at is some(start) {
+    gone = (@angle - start) * @way / tau
+    if (@is_going_back and gone <= 0.0) or (not @is_going_back and gone >= 0.5) {
+      @is_going_back = not @is_going_back
+      @ends_reached += 1
+    }
+  }
+
+  wanted = spin_of(rpm) * @way * (if @is_going_back { -1.0 } else { 1.0 })
+  @spin += (wanted - @spin).clamp(-0.03, 0.03)
+  @angle += @spin * step_seconds
+  @turns += @spin.abs() / 60.0 / tau
+}
+
+type Press = rock | reverse_once | reverse_twice | refill | speed | paddles | pour | dye
+
+test "rocking agrees with a slow model, through any presses, speeds and pauses" {
+  set_time_limit(10m)
+  var rng = random.new(each(1..=3)), model = Rocker {}, rpm = 20.0, number = 1
+  var running = Machine(Batch { recipe: shallow, seed: 1 })
+  model.begin(is_on: true)
+  for round in 0..60 {
+    pace = [0, 1, 3, 3][rng.below(4)]
+    for _ in 0..12 * rng.below(8) {
+      running.rock(model.began_at.map(_ => Rocking { is_reversed: model.way < 0.0, number }))
+      running.beat(pace, spin_of(rpm) * model.way)
+      for _ in 0..pace { model.step(rpm) }
+      expect running.angle() == model.angle
+    }
+
+    expect running.book.turns.is_near(model.turns, 1e-9)
+    is_on = model.began_at is not none
+    match if is_on or round % 2 == 0 { Press.all[rng.below(8)] } else { Press.rock } {
+      :rock => {
+        number += 1
+        model.begin(is_on: not is_on)
+      }
+      :reverse_once => {
+        (number, model.way) = (number + 1, -model.way)
+        model.begin(is_on)
+      }
+      :reverse_twice => {
+        number += 2
+        model.begin(is_on)
+      }
+      :refill => {
+        running.load(Batch { recipe: shallow, seed: round + 2 })
+        (model.angle, model.turns) = (0.25, 0.0)
+        model.begin(is_on)
+      }
+      :speed => rpm = [0.0, 4.0, 13.0, 20.0, 20.0][rng.below(5)]
+      :paddles => running.fit(if round % 2 == 0 { paddles.fins() } else { [] })
+      :pour => running.pour(:small, point(0.0, 0.0))
+      :dye => running.dye(round)
+    }
+  }
+
+  expect model.ends_reached >= 5
+}
+
+test "at 20 rpm the thirtieth swing runs as far past its end as the first, at any pace" {
+  set_time_limit(10m)
+  way = each(1.0, -1.0)
+  var rng = random.new(1), running = Machine(Batch { recipe: shallow, seed: 1 })
+  running.rock(Rocking { is_reversed: way < 0.0, number: 1 })
+  for swing in 1..=30 {
+    (heading, end) = if swing % 2 == 1 { (way, 0.25 + way * tau / 2.0) } else { (-way, 0.25) }
+    loop {
+      running.beat([0, 1, 3][rng.below(3)], spin_of(20.0) * way)
+      if running.spin * heading < 0.0 { break }
+    }
+
+    expect 0.19 <= (running.angle() - end) * heading / tau <= 0.2
+  }
+}
+
+// At each end the bed comes to rest, and then slides the other way.
+test "a rocking drum without paddles doesn't jam, and its beads keep their room" {
+  set_time_limit(10m)
+  (fill, small, rpm) = each((85, 10, 4.0), (85, 10, 20.0), (85, 90, 20.0), (30, 45, 20.0))
+  var running = Machine(Batch { recipe: Recipe { fill, small }, seed: 3 })
+  running.rock(Rocking { is_reversed: false, number: 1 })
+  for _ in 0..18 * 5 {
+    running.beat(12, spin_of(rpm))
+    all = running.engine.drum.beads
+    expect not running.is_jammed() and 100 * bed.count_crushed(all) <= all.size
+  }
 }

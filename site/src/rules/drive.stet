@@ -11,6 +11,9 @@ pub type Notch = Int where 0 <= it < speeds.size
 
 pub data Drive { notch: Notch, is_reversed: Bool = false }
 
+// What Rock asks for. Its `number` tells it from an earlier request that was just the same.
+pub data Rocking { is_reversed: Bool, number: Int }
+
 pub fn Drive.rpm(self) -> F64 { speeds[@notch] }
 
 // This is in radians a second, clockwise.
