@@ -36,6 +36,7 @@ aside section > * { margin: 0; }
 .slider span { text-align: end; color: var(--muted-foreground); font-variant-numeric: tabular-nums; }
 .buttons { display: flex; gap: 0.35rem; }
 .buttons button { flex: auto; min-height: 2rem; padding: 0 0.4rem; font-size: 0.82rem; font-weight: 400; }
+.motor button { gap: 0.2rem; padding: 0; }
 .buttons button[aria-pressed="true"] { color: #ffd98f; border-color: #b98a3a; background: #e0a4401f; }
 
 .chart { width: 100%; height: clamp(2.8rem, 7dvh, 6rem); background: #0d1016; border-radius: 6px; }

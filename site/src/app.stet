@@ -67,6 +67,7 @@ task play {
 fn advance(edit drum: Machine) {
   drum.load(hopper.batch)
   drum.fit(hopper.fitted)
+  drum.rock(motor.rocking)
   drum.dye(colors.times_dyed)
   if hand.pouring(drum.angle()) is some((size, at)) { drum.pour(size, at) }
   if not trials.is_running { drum.drop_trial() }

@@ -1,25 +1,12 @@
 import math { tau }
-import test_tabs { BrowserTab, css, open_blank_tab, open_tab, role, wait }
+import test_tabs { BrowserTab, css, open_tab, role, wait }
 import ./rules/beads { direction, point }
 import ./viewer {
-  bead_counts, census, colors_near, draw_floor, draw_spokes, fitted_count, held_line, open_drum,
+  bead_counts, census, colors_near, draw_floor, draw_spokes, fitted_count, held_line, is_on, open_drum, open_unseen_drum,
   point_at, run_for, shown_score, tap_at, total_turns,
 }
 
 with test_tabs
-
-// Painting is most of a test's time. So the window is a phone's, the drum isn't drawn, and there
-// are just enough frames for it to keep up.
-fn open_unseen_drum() -> BrowserTab {
-  tab = open_blank_tab()
-  tab.add_gpu()
-  tab.set_gpu_drawing(false)
-  tab.set_frame_rate(30)
-  tab.resize(360, 600)
-  tab.visit("/")
-  wait(100ms)
-  tab
-}
 
 // With Fill 10% and 20 rpm, a trial takes 15 seconds, or 5 in a hurry.
 fn open_quick_drum() -> BrowserTab {
@@ -31,8 +18,6 @@ fn open_quick_drum() -> BrowserTab {
 }
 
 fn news(tab: BrowserTab) -> Text { tab.texts(css(".trials > [role=status]")).join("") }
-
-fn is_on(tab: BrowserTab, button: Str) -> Bool { tab.attribute(button, "aria-pressed") == "true" }
 
 fn finish(tab: BrowserTab) {
   expect tab.is_visible(role(:button, "Stop"))
@@ -135,6 +120,8 @@ test "each control that abandons a trial says why" {
     ("Clear", "the paddles changed"),
     ("Undo", "the paddles changed"),
     ("Reverse,Reverse", "the direction changed"),
+    ("Rock", "Rock was switched on"),
+    ("Rock,Rock", "Rock was switched on"),
     ("Refill blended", "the drum was refilled"),
     ("Refill in layers", "the drum was refilled"),
     ("Mill", "an experiment began"),
@@ -446,4 +433,34 @@ test "the order in which the paddles were drawn makes no difference" {
   }
 
   expect charted(tab) == ["1", "2"] and curves(tab).get("1") == curves(tab).get("2")
+}
+
+test "a trial switches Rock off, and has the figures of one that never met it" {
+  set_time_limit(12m)
+  tab = open_quick_drum()
+  run_trial(tab, "Make a blend")
+  for button in ["Rock", "Pause"] { tab.click(button) }
+
+  // The drum is on its way back by then.
+  wait(1500ms)
+  tab.click("Make a blend")
+  expect news(tab) == "Rock was switched off, since a trial turns one way."
+  expect not is_on(tab, "Rock")
+  finish(tab)
+  [second, first] = rows(tab) else panic("there aren't two rows")
+  expect second == ShownRow { ..first, number: 2, is_leader: false }
+  expect charted(tab) == ["1", "2"] and curves(tab).get("1") == curves(tab).get("2")
+
+  tab.click("Make a blend")
+  wait(200ms)
+  tab.click("Rock")
+  wait(200ms)
+  expect news(tab) == "A trial was abandoned because Rock was switched on." and is_on(tab, "Rock")
+
+  // A trial that's refused changes nothing.
+  tab.type("Speed", "0")
+  tab.click("Make a blend")
+  expect is_on(tab, "Rock")
+  tab.click("Set up again: trial 1")
+  expect not is_on(tab, "Rock") and rows(tab) == [second, first]
 }

@@ -12,6 +12,19 @@ pub fn open_drum() -> BrowserTab {
   tab
 }
 
+// Painting is most of a test's time. So the window is a phone's, the drum isn't drawn, and there
+// are just enough frames for it to keep up.
+pub fn open_unseen_drum() -> BrowserTab {
+  tab = open_blank_tab()
+  tab.add_gpu()
+  tab.set_gpu_drawing(false)
+  tab.set_frame_rate(30)
+  tab.resize(360, 600)
+  tab.visit("/")
+  wait(100ms)
+  tab
+}
+
 // Lets time pass, and only draws the end of it.
 pub fn run_for(tab: BrowserTab, time: Duration) {
   tab.set_gpu_drawing(false)
@@ -66,6 +79,8 @@ pub fn bead_counts(tab: BrowserTab) -> (Int, Int) {
 }
 
 pub fn fitted_count(tab: BrowserTab) -> Text { tab.texts(css(".fitted"))[0] }
+
+pub fn is_on(tab: BrowserTab, button: Str) -> Bool { tab.attribute(button, "aria-pressed") == "true" }
 
 pub fn is_turning(tab: BrowserTab) -> Bool {
   run_for(tab, 200ms)

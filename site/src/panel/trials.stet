@@ -14,6 +14,7 @@ pub table Cause | words: Str {
   paddles       | "the paddles changed"
   speed         | "the speed changed"
   direction     | "the direction changed"
+  rock          | "Rock was switched on"
   bead          | "a bead was poured in"
   refill        | "the drum was refilled"
   experiment    | "an experiment began"
@@ -68,7 +69,7 @@ fn start(is_layered: Bool) {
     return
   }
 
-  @news = ""
+  @news = if motor.rocking is none { "" } else { "Rock was switched off, since a trial turns one way." }
   abandon(:another_trial)
   hopper.load(batch)
   motor.set(setup.drive, paused: false)
@@ -91,6 +92,7 @@ fn change_since(begun: Running) -> Cause? {
   if hopper.fitted != hopper.batch.paddles { return :paddles }
   if motor.setting.notch != begun.setup.drive.notch { return :speed }
   if motor.setting.is_reversed != begun.setup.drive.is_reversed { return :direction }
+  if motor.rocking is not none { return :rock }
   none
 }
 
