@@ -60,6 +60,7 @@ aside section > * { margin: 0; }
 .trial-progress { align-items: center; gap: 0.6rem; min-height: 2rem; }
 .trial-progress progress { flex: 1; min-width: 0; }
 .trial-progress button { flex: none; padding: 0 0.8rem; }
+.panels .trials-purpose { font-size: inherit; text-wrap: pretty; }
 .panels .trial-news { min-height: 2lh; color: var(--foreground); }
 
 .curves { width: 100%; max-height: 14rem; background: #0d1016; border-radius: 6px; font-size: 10px; }
@@ -85,6 +86,7 @@ aside section > * { margin: 0; }
 .trial-number { min-width: 1.9rem; padding: 0 0.3rem; font-weight: 700; }
 .trial-number[aria-pressed="true"] { box-shadow: inset 0 0 0 1.5px currentColor; }
 .trial-result strong { font-size: 1.05rem; }
+.trial-story { text-wrap: balance; }
 .trial-settings { font-size: 0.72rem; line-height: 1.35; }
 .trial-settings span { white-space: nowrap; }
 .design { width: 2.6rem; fill: none; }

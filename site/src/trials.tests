@@ -2,8 +2,8 @@ import math { tau }
 import test_tabs { BrowserTab, css, open_tab, role, wait }
 import ./rules/beads { direction, point }
 import ./viewer {
-  bead_counts, census, colors_near, draw_floor, draw_spokes, fitted_count, held_line, is_on, open_drum, open_unseen_drum,
-  point_at, run_for, shown_score, tap_at, total_turns,
+  bead_counts, census, colors_near, draw_floor, draw_spokes, fitted_count, held_line, is_on,
+  open_drum, open_unseen_drum, point_at, run_for, shown_score, tap_at, total_turns,
 }
 
 with test_tabs
@@ -16,6 +16,9 @@ fn open_quick_drum() -> BrowserTab {
   tab.click("Hurry")
   tab
 }
+
+const purpose = "Put a design on trial, to see how well it keeps or makes a blend. "
+  + "Each result is listed here, so you can compare paddles and speeds."
 
 fn news(tab: BrowserTab) -> Text { tab.texts(css(".trials > [role=status]")).join("") }
 
@@ -102,7 +105,7 @@ test "after Reverse the drum goes on with the same beads, and the next trial to 
   wait(6s)
   expect news(tab) == "A trial was abandoned because the direction changed."
   expect census(tab) == before and total_turns(tab) > 6.0 and not is_on(tab, "Pause")
-  expect rows(tab) == [] and tab.is_visible("No trial has ended yet.")
+  expect rows(tab) == [] and tab.is_visible(purpose)
 
   run_trial(tab, "Make a blend")
   expect rows(tab).map(row => (row.number, row.settings))
@@ -463,4 +466,19 @@ test "a trial switches Rock off, and has the figures of one that never met it" {
   expect is_on(tab, "Rock")
   tab.click("Set up again: trial 1")
   expect not is_on(tab, "Rock") and rows(tab) == [second, first]
+}
+
+test "the column says what it's for until it has a row, whose small print breaks between phrases" {
+  set_time_limit(12m)
+  tab = open_quick_drum()
+  expect tab.texts(css(".trials > p")).has(purpose) and tab.count(css(".results")) == 0
+  run_trial(tab, "Make a blend")
+  expect not tab.is_visible(purpose)
+
+  tab.resize(1200, 760)
+  phrases = css(".trial-settings span")
+  expect tab.texts(phrases) == ["Make a blend,", "20.0 rpm clockwise,", "Fill 10%, Small 45%"]
+  for box in tab.bounding_boxes(phrases) {
+    expect box.height < 16.0 and not box.overlaps(tab.bounding_box("Set up again: trial 1"))
+  }
 }

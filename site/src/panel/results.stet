@@ -23,12 +23,14 @@ pub view Results() {
   live entries = trials.ended.rows.map(row => Entry { number: row.number })
   live table = data_table.table(@entries, entry => "{entry.number}", columns)
 
-  <data_table.Table
-    table={@table}
-    label="Trials that have ended"
-    empty="No trial has ended yet."
-    class="in-pane results"
-  >
+  if @entries.is_empty() {
+    <p class="trials-purpose">
+      "Put a design on trial, to see how well it keeps or makes a blend. "
+      "Each result is listed here, so you can compare paddles and speeds."
+    </p>
+    return
+  }
+  <data_table.Table table={@table} label="Trials that have ended" class="in-pane results">
     view cell(entry, field) {
       row = trials.ended.row(entry.number) else return
       match field {
@@ -90,7 +92,8 @@ view Settings(row: Row) {
   way = if drive.is_reversed { "reversed" } else { "clockwise" }
 
   <div class="trial-settings">
-    "{figures.start_title(recipe.is_layered)}, {drive.rpm().to_fixed(1)} rpm {way}, "
+    <span>"{figures.start_title(recipe.is_layered)},"</span>" "
+    <span>"{drive.rpm().to_fixed(1)} rpm {way},"</span>" "
     <span>"Fill {recipe.fill}%, Small {recipe.small}%"</span>
   </div>
 }
