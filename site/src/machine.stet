@@ -12,7 +12,7 @@ import ./rules/drive { Rocking }
 import ./rules/flow { step_seconds }
 import ./rules/logbook { Logbook }
 import ./rules/paddles { Paddle }
-import ./rules/swing { Swing }
+import ./rules/swing { Swing, begins_at, can_stop_near, step_stays_near }
 import ./rules/trial { Trial }
 
 const beats_per_report = 12
@@ -50,6 +50,8 @@ pub type Machine {
   claim if @has_paddles_of_refill {
     every bead in @engine.drum.beads { not is_under(bead.at, @engine.barrier.pegs) }
   }
+  // It swings just while Rock is on, and never in a trial.
+  claim (@swing is none) == (@rocking is none) and (@swing is none or @trial is none)
   // A jam ends a trial at once.
   claim if @trial is some(run) { run.is_jammed == @engine.drum.is_jammed() }
   // A trial's beads and scores come from its batch alone, so nothing has disturbed one that's here.
@@ -93,6 +95,11 @@ pub fn Machine.load(edit self, batch: Batch) {
   // It starts a trial just if it's for one.
   claim batch == old @batch or (@trial is not none) == (batch.purpose is :trial(_))
 
+  // An ordinary refill begins the first swing again, and a trial's stops the rocking.
+  claim batch == old @batch
+    or (@is_at_first_swing()
+      and @rocking == if batch.purpose is :play { old @rocking } else { none })
+
   if batch == @batch { return }
   (@batch, @fitted) = (batch, batch.paddles)
   @engine = Engine(batch.recipe, batch.seed, batch.paddles)
@@ -106,13 +113,37 @@ pub fn Machine.load(edit self, batch: Batch) {
 
 // Begins to rock from where the drum is, or stops rocking, unless it has this request already.
 pub fn Machine.rock(edit self, wanted: Rocking?) {
+  claim @rocking == wanted
+  claim if wanted == old @rocking {
+    identical(self, old self)
+  } else {
+    @is_at_first_swing() and @trial is none
+  }
+
+  claim identical(@engine.drum, old @engine.drum)
+    and identical(@spin, old @spin)
+    and identical(@book, old @book)
+
   if wanted == @rocking { return }
   (@rocking, @swing, @trial) = (wanted, first_swing(wanted, @engine.angle()), none)
 }
 
 fn first_swing(wanted: Rocking?, angle: F64) -> Swing? { Swing(angle, try wanted?.is_reversed) }
 
+spec fn Machine.is_at_first_swing(self) -> Bool {
+  (some(swing), some(wanted)) = (@swing, @rocking) else return true
+  begins_at(swing, @engine.drum.angle, wanted.is_reversed)
+    and if @spin.abs() <= 2.1 and @engine.drum.angle.abs() <= 1e9 { @is_near_ends() }
+}
+
+spec fn Machine.is_near_ends(self) -> Bool {
+  @swing is some(swing) and can_stop_near(swing.ends, @engine.drum.angle, @spin)
+}
+
+spec fn Machine.motion(self) -> (Swing?, F64, F64) { (@swing, @engine.drum.angle, @spin) }
+
 pub fn Machine.fit(edit self, wanted: List<Paddle>) {
+  claim identical(@motion(), old @motion())
   claim identical(@engine.drum, old @engine.drum) and identical(@book, old @book)
   claim @fitted == wanted or identical(@fitted, wanted)
   claim if wanted == old @fitted { identical(self, old self) } else { @trial is none }
@@ -124,13 +155,17 @@ pub fn Machine.fit(edit self, wanted: List<Paddle>) {
   @trial = none
 }
 
-pub fn Machine.drop_trial(edit self) { @trial = none }
+pub fn Machine.drop_trial(edit self) {
+  claim identical(@motion(), old @motion())
+
+  @trial = none
+}
 
 pub fn Machine.dye(edit self, times: Int) {
   // Dyeing leaves the drum, its score and its chart alone.
   claim identical(@engine.drum, old @engine.drum)
   claim identical(@report, old @report) and identical(@book, old @book)
-  claim identical(@trial, old @trial)
+  claim identical(@trial, old @trial) and identical(@motion(), old @motion())
 
   if replace(edit @times_dyed, times) != times { @engine.dye() }
 }
@@ -142,8 +177,9 @@ pub fn Machine.pour(edit self, size: BeadSize, at: Point) {
   claim @engine.drum.beads.size >= before.size
     and identical(@engine.drum.beads[..before.size], before)
 
-  // So are a jam and the chart.
+  // So are a jam, the chart and the swing.
   claim @is_jammed() == old @is_jammed() and identical(@book, old @book)
+  claim identical(@motion(), old @motion())
 
   // A trial is dropped just if a bead went in.
   claim identical(@trial, if @engine.drum.beads.size == before.size { old @trial } else { none })
@@ -193,12 +229,20 @@ pub fn Machine.beat(edit self, steps: Int, wanted_spin: F64) {
   claim (@trial is not none)
     == (old @trial is some(run) and not run.is_over() and run.spin == wanted_spin)
 
+  // Rocking never creeps. No pace or speed moves the ends, or takes the drum far past one.
+  claim identical(@swing?.ends, old @swing?.ends)
+  claim if old @is_near_ends() and wanted_spin.abs() <= 2.095 { @is_near_ends() }
+  claim if steps == 0 { identical(@motion(), old @motion()) }
+
   if @trial is some(run) and (run.is_over() or run.spin != wanted_spin) { @trial = none }
 
   for step in 0..steps {
     invariant not @has_ended_trial()
     invariant if old @is_jammed() { @engine.drum.is_jammed() }
     invariant if step == 0 { identical(@engine.drum, old @engine.drum) }
+    invariant if step == 0 { identical(@motion(), old @motion()) }
+    invariant identical(@swing?.ends, old @swing?.ends)
+    invariant if old @is_near_ends() and wanted_spin.abs() <= 2.095 { @is_near_ends() }
 
     @step(wanted_spin)
     if @has_ended_trial() { break }
@@ -231,9 +275,37 @@ fn Machine.step(edit self, wanted_spin: F64) {
   claim identical(@book, old @book) and identical(@report, old @report) and @beats == old @beats
   claim (@trial is none) == (old @trial is none)
 
+  claim identical(@swing?.ends, old @swing?.ends)
+  claim if old @is_near_ends() and wanted_spin.abs() <= 2.095 { @is_near_ends() }
+
+  // A swing turns back just when it has reached the end that it was heading for.
+  claim if old @swing is some(last) and last.ends.low < last.ends.high {
+    angle = old @engine.drum.angle
+    has_arrived = if last.is_clockwise { angle >= last.ends.high } else { angle <= last.ends.low }
+    @swing?.is_clockwise == (last.is_clockwise != has_arrived)
+  }
+
+  // The motor eases toward the chosen speed, the swing's way, or with Rock off the chosen way.
+  claim if @trial is none {
+    speed = wanted_spin.abs()
+    goal = match @swing?.is_clockwise {
+      some(true) => speed
+      some(false) => -speed
+      none => wanted_spin
+    }
+
+    identical(@spin, old @spin + (goal - old @spin).clamp(-0.03, 0.03))
+  }
+
   // A trial's own setting is used, so that nothing from outside it reaches the drum.
   var aim = @trial?.spin else wanted_spin
   if edit @swing is some(swing) { aim = swing.steer(@engine.angle(), wanted_spin.abs()) }
+  proof {
+    if old @is_near_ends() and wanted_spin.abs() <= 2.095 and @swing is some(swing) {
+      step_stays_near(swing.ends, @engine.drum.angle, @spin, aim)
+    }
+  }
+
   @spin += (aim - @spin).clamp(-spin_change, spin_change)
   @engine.step(@spin)
   @steps_since_refill = proof_only(Steps { count: @steps_since_refill.count + 1 })

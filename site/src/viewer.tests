@@ -80,7 +80,9 @@ pub fn bead_counts(tab: BrowserTab) -> (Int, Int) {
 
 pub fn fitted_count(tab: BrowserTab) -> Text { tab.texts(css(".fitted"))[0] }
 
-pub fn is_on(tab: BrowserTab, button: Str) -> Bool { tab.attribute(button, "aria-pressed") == "true" }
+pub fn is_on(tab: BrowserTab, button: Str) -> Bool {
+  tab.attribute(button, "aria-pressed") == "true"
+}
 
 pub fn is_turning(tab: BrowserTab) -> Bool {
   run_for(tab, 200ms)

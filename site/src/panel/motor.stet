@@ -8,7 +8,8 @@ var is_paused = false
 var is_hurrying = false
 var is_rocking = false
 
-// Each press of Rock or Reverse begins a first swing, even if it's taken back before the next frame.
+// Each press of Rock or Reverse begins a first swing, even if it's taken back before the next
+// frame.
 var presses = 0
 
 pub live setting = Drive { notch: @notch, is_reversed: @is_reversed }

@@ -69,7 +69,12 @@ fn start(is_layered: Bool) {
     return
   }
 
-  @news = if motor.rocking is none { "" } else { "Rock was switched off, since a trial turns one way." }
+  @news = if motor.rocking is none {
+    ""
+  } else {
+    "Rock was switched off, since a trial turns one way."
+  }
+
   abandon(:another_trial)
   hopper.load(batch)
   motor.set(setup.drive, paused: false)

@@ -20,3 +20,6 @@ pub fn Drive.rpm(self) -> F64 { speeds[@notch] }
 pub fn Drive.spin(self) -> F64 {
   @rpm() * tau / 60.0 * (if @is_reversed { -1.0 } else { 1.0 })
 }
+
+// The claim that rocking stays near its ends goes up to this spin.
+expect speeds.all(rpm => 0.0 <= rpm * tau / 60.0 <= 2.095)

@@ -98,6 +98,8 @@ pub fn Drum.turn(edit self, spin: F64, paddles: Barrier = no_paddles) {
     if is_under(@beads[i].at, paddles.pegs) { is_under(before[i].at, paddles.pegs) }
   }
 
+  claim identical(@angle, old @angle + spin * step_seconds)
+
   // It jams after 60 stuck steps in a row, and no step ends a jam.
   claim @is_jammed() == (old @is_jammed() or @stuck_steps == 60)
   claim old @is_jammed()
