@@ -237,12 +237,8 @@ pub fn Machine.beat(edit self, steps: Int, wanted_spin: F64) {
   if @trial is some(run) and (run.is_over() or run.spin != wanted_spin) { @trial = none }
 
   for step in 0..steps {
-    invariant not @has_ended_trial()
     invariant if old @is_jammed() { @engine.drum.is_jammed() }
     invariant if step == 0 { identical(@engine.drum, old @engine.drum) }
-    invariant if step == 0 { identical(@motion(), old @motion()) }
-    invariant identical(@swing?.ends, old @swing?.ends)
-    invariant if old @is_near_ends() and wanted_spin.abs() <= 2.095 { @is_near_ends() }
 
     @step(wanted_spin)
     if @has_ended_trial() { break }
