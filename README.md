@@ -15,7 +15,7 @@ It needs a browser that has WebGPU.
 
     stet run      # serves it at http://127.0.0.1:8080
     stet prove    # proves the claims
-    stet test     # runs the tests, which take about a quarter of an hour and need Chromium
+    stet test     # runs the tests, which take about half an hour and need Chromium
 
 ## A question for the owner
 
@@ -55,11 +55,15 @@ Rock is on or off, and is off when the page opens. While it's on, the drum goes 
 - The chart shows the running trial, marked "Now", or else the chosen row, along with its rivals. Press a row's number to choose it. Each new row is chosen as it's added.
 - "Set up again" puts back a row's paddles, Fill, Small, speed and direction, switches Rock off, refills as that trial began, and pauses with the drum at rest. It starts no trial. Undo takes back the change of paddles.
 
-The trials have a column of their own in a window that's at least 1080 wide. In a narrower one they come after the other controls.
+The trials have a column of their own in a window that's at least 1080 wide. In a narrower one they come after the other controls. Until a trial has ended, a paragraph in place of the list says what they're for.
 
 ## The rules that it keeps
 
-**A trial is fair, and can be repeated.** In one browser, the same paddles, Fill, Small, start, speed and direction give the same scores and figures. It's proved that after every step, a trial's beads and scores are those of a replay that knows only its settings and its seed, and has no pauses, Hurry, colors, frames or earlier beads. It's also proved that no pace or color drops a trial, and that a refill, a poured bead and a change of paddles, speed or direction each do. That the page passes in the right settings and the one seed, and pauses at the end, is only tested. So are its refusals and its reasons.
+**Rocking never creeps.** It's proved that the first swing begins where the drum is, with its other end half a turn away in the chosen direction, and that no step, pace, speed, paddle, poured bead or dye moves the ends. It's proved that a swing turns back just when it reaches an end, and that the drum is never more than a quarter of a turn past one. That last is for speeds up to 20 rpm, and a first swing that begins within 100 million turns of the refill. That the drum does get to each end is only tested, against a slow model, and so is that turning either way counts. So is the page: that Rock and Reverse ask for a new swing, and that experiments switch Rock off.
+
+**With Rock off, the drum doesn't swing.** It's proved that the motor then eases toward the chosen speed and direction at every step, by the same rule as it did before there was a Rock button.
+
+**A trial is fair, and can be repeated.** In one browser, the same paddles, Fill, Small, start, speed and direction give the same scores and figures. It's proved that after every step, a trial's beads and scores are those of a replay that knows only its settings and its seed, and has no pauses, Hurry, colors, frames or earlier beads. It's also proved that no pace or color drops a trial, and that a refill, a poured bead, rocking and a change of paddles, speed or direction each do. That the page passes in the right settings and the one seed, switches Rock off, and pauses at the end, is only tested. So are its refusals and its reasons.
 
 **A row comes only from an undisturbed trial, and never changes.** It's proved that a row is only made from a trial that's over, that its figures follow from its scores by the rules above, and that a jam ends a trial at once, with no result. It's proved that adding a row changes no other, reuses no number, and drops only the oldest of eleven that isn't a Leader. So is the rule for Leader, that rivals have at most one, and that a jammed trial never is one. That the page adds just the trials that end, and shows their figures, pictures and curves, is only tested, as is "Set up again".
 
@@ -69,7 +73,7 @@ The trials have a column of their own in a window that's at least 1080 wide. In 
 
 **The picture shows every bead once.** It's proved that the scene is given each bead exactly once, with its own place, size and speed. Drawing them is only tested, by looking in the picture for each bead of a small fill.
 
-**Beads keep their room at every speed.** A pair is crushed if one bead's center is inside the other bead. A drum without paddles, turning or stopped, has at most one such pair for each 100 beads, and its bed at rest is never smaller than it was poured by more than 3% of the drum. That's only tested, on drawn settings and at the ends of the sliders. No setting is known to miss these figures. The 3% only limits how far a bed shrinks. A tumbled bed is looser than a new one, and may grow: by about 5% of the drum with the opening beads, and by up to about 10% in a full drum of large ones.
+**Beads keep their room at every speed.** A pair is crushed if one bead's center is inside the other bead. A drum without paddles, turning, rocking or stopped, has at most one such pair for each 100 beads, and its bed at rest is never smaller than it was poured by more than 3% of the drum. That's only tested, on drawn settings and at the ends of the sliders. No setting is known to miss these figures. The 3% only limits how far a bed shrinks. A tumbled bed is looser than a new one, and may grow: by about 5% of the drum with the opening beads, and by up to about 10% in a full drum of large ones.
 
 **Beads keep their room among paddles.** Fins, Scoops and most drawn paddles also keep to one crushed pair in 100. That's only tested, and from a second after the paddles are fitted. These are known to miss it, and are accepted:
 
@@ -102,7 +106,7 @@ Only the sliding layer is simulated, as discs that collide. The faster they move
 The code is in site/src.
 
 - rules/ has the beads, their motion and the score. Start with drum.stet, which has the main claims. The lemmas are in rules/proofs/.
-- engine.stet runs the rules as Wasm, and machine.stet keeps it in step with the panel. It also runs a trial, which replay.stet defines for the proof.
+- engine.stet runs the rules as Wasm, and machine.stet keeps it in step with the panel. It also runs a trial, which replay.stet defines for the proof, and rocks the drum by rules/swing.stet.
 - picture/ has the shaders, and scene.stet there draws them from back to front.
 - panel/ has the controls, each with its own state, and app.stet puts the page together.
 
