@@ -59,7 +59,7 @@ The trials have a column of their own in a window that's at least 1080 wide. In 
 
 ## The rules that it keeps
 
-**Rocking never creeps.** It's proved that the first swing begins where the drum is, with its other end half a turn away in the chosen direction, and that no step, pace, speed, paddle, poured bead or dye moves the ends. It's proved that a swing turns back just when it reaches an end, and that the drum is never more than a quarter of a turn past one. That last is for speeds up to 20 rpm, and a first swing that begins within 100 million turns of the refill. That the drum does get to each end is only tested, against a slow model, and so is that turning either way counts. So is the page: that Rock and Reverse ask for a new swing, and that experiments switch Rock off.
+**Rocking never creeps.** It's proved that the first swing begins where the drum is, with its other end half a turn away in the chosen direction, and that no step, pace, speed, paddle, poured bead or dye moves the ends. It's proved that a swing turns back just when it reaches an end, and that the drum is never more than a quarter of a turn past one. That last is for speeds up to 20 rpm, and a first swing that begins at such a speed, within 100 million turns of the refill. That the drum does get to each end is only tested, against a slow model, and so is that turning either way counts. So is the page: that Rock and Reverse ask for a new swing, and that experiments switch Rock off.
 
 **With Rock off, the drum doesn't swing.** It's proved that the motor then eases toward the chosen speed and direction at every step, by the same rule as it did before there was a Rock button.
 
