@@ -59,45 +59,88 @@ The trials have a column of their own in a window that's at least 1080 wide. In 
 
 ## The rules that it keeps
 
-**Rocking never creeps.** It's proved that the first swing begins where the drum is, with its other end half a turn away in the chosen direction, and that no step, pace, speed, paddle, poured bead or dye moves the ends. It's proved that a swing turns back just when it reaches an end, and that the drum is never more than a quarter of a turn past one. That last is for speeds up to 20 rpm, and a first swing that begins at such a speed, within 100 million turns of the refill. That the drum does get to each end is only tested, against a slow model, and so is that turning either way counts. So is the page: that Rock and Reverse ask for a new swing, and that experiments switch Rock off.
+Each rule says what's proved of it, and what's only tested. Two limits apply to them all:
 
-**With Rock off, the drum doesn't swing.** It's proved that the motor then eases toward the chosen speed and direction at every step, by the same rule as it did before there was a Rock button.
+- The proofs cover the drum, and not the page around it. It's only tested that each control asks for the right thing, and that the page shows the right figures, words and pictures.
+- A proof doesn't rule out a crash or a hang, and it relies on Stet's experimental model of a page.
 
-**A trial is fair, and can be repeated.** In one browser, the same paddles, Fill, Small, start, speed and direction give the same scores and figures. It's proved that after every step, a trial's beads and scores are those of a replay that knows only its settings and its seed, and has no pauses, Hurry, colors, frames or earlier beads. It's also proved that no pace or color drops a trial, and that a refill, a poured bead, rocking and a change of paddles, speed or direction each do. That the page passes in the right settings and the one seed, switches Rock off, and pauses at the end, is only tested. So are its refusals and its reasons.
+**Rocking never creeps.** It's proved that:
 
-**A row comes only from an undisturbed trial, and never changes.** It's proved that a row is only made from a trial that's over, that its figures follow from its scores by the rules above, and that a jam ends a trial at once, with no result. It's proved that adding a row changes no other, reuses no number, and drops only the oldest of eleven that isn't a Leader. So is the rule for Leader, that rivals have at most one, and that a jammed trial never is one. That the page adds just the trials that end, and shows their figures, pictures and curves, is only tested, as is "Set up again".
+- The first swing begins where the drum is, and its other end is half a turn away in the chosen direction.
+- Turning, a pause, Hurry, a change of speed or paddles, pouring and dyeing never move the ends.
+- A swing turns back just when it reaches an end.
+- The drum is never more than a quarter of a turn past an end. That's for speeds up to 20 rpm, and rocking that begins within 100 million turns of a refill.
 
-**Turning never loses or duplicates a bead.** It's proved that a step leaves as many beads of each size as there were, and changes no bead's size. It's also proved that every bead's center is inside the wall. That holds because the drum checks each move on every step, and refuses one that would end outside. Pouring is proved to leave the other beads as they were, and so is fitting paddles. That a new fill fits inside the wall is only tested.
+It's only tested that the drum does get to each end, and that turning either way counts.
 
-**A refill goes around the paddles.** It leaves out each bead whose center would be under a paddle, and lays the others where a bare drum would have them. That goes for both buttons, both sliders and the experiments, each of which is filled around its own paddles. Taking paddles away adds no beads. A paddle that's laid over a bed leaves its beads where they are, hidden until they come loose, so that trying one and undoing it costs none. A refill is the way to a clean start. It's proved that a refill leaves out just those beads, and that from then until the paddles change, no bead's center is under one, however the drum is turned or poured into. That each control asks for a refill with the right paddles is only tested.
+**With Rock off, the drum doesn't swing.** It's proved that the motor then eases toward the chosen speed and direction at every step.
 
-**The picture shows every bead once.** It's proved that the scene is given each bead exactly once, with its own place, size and speed. Drawing them is only tested, by looking in the picture for each bead of a small fill.
+**A trial is fair, and can be repeated.** In one browser, the same paddles, Fill, Small, start, speed and direction give the same scores and figures. It's proved that:
 
-**Beads keep their room at every speed.** A pair is crushed if one bead's center is inside the other bead. A drum without paddles, turning, rocking or stopped, has at most one such pair for each 100 beads, and its bed at rest is never smaller than it was poured by more than 3% of the drum. That's only tested, on drawn settings and at the ends of the sliders. No setting is known to miss these figures. The 3% only limits how far a bed shrinks. A tumbled bed is looser than a new one, and may grow: by about 5% of the drum with the opening beads, and by up to about 10% in a full drum of large ones.
+- A trial's beads and scores depend only on its settings and its shuffle. Pauses, Hurry, colors, the frame rate and earlier beads make no difference, and don't abandon it.
+- A refill, a poured bead, rocking, and a change of paddles, speed or direction each abandon it.
+
+It's only tested that a trial records the drum's true score at each twentieth of a turn, that every trial gets the same shuffle, and that the order of drawing the paddles makes no difference.
+
+**A row comes only from an undisturbed trial, and never changes.** That its trial is over is checked each time a row is added. It's proved that:
+
+- A row's result, its lowest and highest, and which score first crossed 75% follow from its scores, by the rules under Trials.
+- A trial that jams has no result, and is never Leader.
+- Leaders are chosen by the rule under Trials, and rivals have at most one.
+- Adding a row changes no other and reuses no number. Of eleven rows, only the oldest that isn't a Leader goes.
+
+It's only tested that a jam ends a trial at once, and that the turns in a row are right.
+
+**Turning never loses or duplicates a bead.** It's proved that a step leaves as many beads of each size as there were, and changes no bead's size. Pouring and fitting paddles are proved to leave the other beads as they were. Every bead's center is proved to be inside the wall, because the drum checks each move, and refuses one that would end outside. That a new fill fits inside the wall is only tested.
+
+**A refill goes around the paddles.** It leaves out each bead whose center would be under a paddle, and lays the others where a bare drum would have them. That goes for both buttons, both sliders and the experiments, each of which is filled around its own paddles. Taking paddles away adds no beads.
+
+A paddle that's laid over a bed leaves its beads where they are, hidden until they come loose, so trying one and undoing it costs none. A refill is the way to a clean start.
+
+It's proved that a refill leaves out just those beads. It's also proved that from then until the paddles change, no bead's center is under one, however the drum is turned or poured into.
+
+**Beads don't pass through a paddle, or disappear into one.** It's proved that a bead's move in a step, taken as a straight line, never crosses a paddle's center line, at any speed. It's also proved that no step takes a bead's center from outside the paddles to under one. As with the wall, the drum checks each move, and refuses one that would. That it refuses no other move is only tested.
+
+The proofs of these last two rules treat a paddle as a chain of round pegs. It's only tested that the pegs lie along the paddle, and that the formula for whether two lines cross is right.
+
+**The picture shows every bead once.** It's proved that the drawing code is given each bead exactly once, with its own place, size and speed. The drawing itself is only tested, by looking in the picture for each bead of a small fill.
+
+**Beads keep their room at every speed.** A pair is crushed if one bead's center is inside the other bead. A drum without paddles, turning, rocking or stopped, has at most one such pair for each 100 beads. Its bed at rest is never smaller than it was poured by more than 3% of the drum. That's only tested, on random settings and at the ends of the sliders. No setting is known to miss these figures.
+
+A tumbled bed is looser than a new one, and may grow: by about 5% of the drum with the opening beads, and by up to about 10% in a full drum of large ones.
 
 **Beads keep their room among paddles.** Fins, Scoops and most drawn paddles also keep to one crushed pair in 100. That's only tested, and from a second after the paddles are fitted. These are known to miss it, and are accepted:
 
 - Long paddles that cross each other or meet at the axle can reach about 2 in 100. A denser scribble may do worse.
 - In that first second, paddles that are laid over a small fill can reach about 3.
 
-**Beads don't pass through a paddle, or disappear into one.** It's proved that the straight way from where a bead begins a step to where it ends never crosses a paddle's center line, at any speed. It's also proved that no step takes a bead's center from outside the paddles to under one. As with the wall, the drum checks each move, and refuses one that would. The formula for whether two lines cross is only tested, and so is that no other move is refused.
+**Beads sift past each other only in the sliding layer.** It's proved that a bead outside the layer keeps exactly its place in the drum, and that the layer is near open air:
 
-**Beads sift past each other only in the sliding layer.** It's proved that a bead outside the layer keeps exactly its place in the drum, and that the layer is near open air. The drum is 300 units wide. A bead only moves if it's within 28 of open air, or within 43 if it or a bead beside it is going faster than 40 a second. Open air is a square 9.8 wide, on a grid of 3.3 and centered at least 3 from the wall, where the beads and pegs have under 31% of the area, or under 36% from 5 rpm. So a hollow under a paddle counts, and so do the gaps between thrown beads. The proof takes no account of a paddle in between. That the layer stops at a paddle is only tested, and so is that the beads near air do slide.
+- The drum is 300 units wide. A bead only moves if it's within 28 of open air, or within 43 if it or a bead beside it is going faster than 40 a second.
+- Open air is a square 9.8 wide in which beads and paddles take up under 31% of the area, or under 36% from 5 rpm. The squares are on a grid of 3.3, and centered at least 3 from the wall. So a hollow under a paddle counts, and so do the gaps between thrown beads.
 
-**A jammed drum says so, and earns no turns.** An overfilled drum may jam, as a real one may. A tumbled bed swells, and paddles can take the last of its air, which has been seen from Fill 75%. Fill's range and the layer's rule don't prevent that.
+The proof allows a paddle to lie between a bead and that air. It's only tested that the layer stops at a paddle, and that the beads near air do slide.
+
+**A jammed drum says so, and earns no turns.** An overfilled drum may jam, as a real one may. A tumbled bed swells, and paddles can take the last of its air, which has been seen from Fill 75%. Paddles that seal the beads off from the air can jam even a half-empty drum. Fill's range and the layer's rule don't prevent either.
 
 - It's jammed once fewer than 1 bead in 100 has been in the sliding layer for a second. That's the drum's own second, so it stands still in a pause or a stroke, and Hurry shortens it. A drum with no beads isn't jammed.
 - "Jammed" then replaces Blended, Streaky or Sorted, and a notice over the drum says what to do.
 - "Held at 75%" and Best stop at the figures that they show when the jam begins. So the turns since the last score, up to a fifth of a second's, don't count either. A jam resets neither, though a score under 75% still resets Held. The score, the ring, the chart and the total of turns go on.
 - The jam ends at a refill, or when a score is next taken with at least 1 bead in 100 in the layer. Scores are taken in a pause too.
 
-It's proved that each step counts toward a jam by that rule, and that only a score or a refill ends one. It's also proved that a jammed drum adds nothing to Held or Best, then or later, and keeps both unless its score is low or it's refilled. That a score does end a jam once there's room, and that the other turns do count, are only tested, against a slow model. So is that the page shows the word and the notice.
+It's proved that a jam begins by that rule, that only a score or a refill ends one, and that Held and Best don't grow while it lasts. It's only tested that a score does end a jam once there's room, that a jam's turns aren't added afterward, that the other turns do count, and that a low score resets Held.
 
 **The solid mass of a stopped drum is still.** Within 5 seconds of a drum without paddles coming to rest, no bead moves that's more than a sixth of the drum's width below the surface. That's only tested. With paddles, the beads around a buried hollow stay loose, and a few that are pinched between paddles may go on trembling.
 
-**The score comes from actual neighbors, and ignores the colors.** Two beads are neighbors if the gap between them is under half a small bead's width. The score is how often neighbors differ in size, as a share of how often they would by chance, rounded down, and up to 100%. It's proved that the search finds every pair of neighbors in the drum exactly once, and nothing else, and that the score and each wedge's score are exactly what trying every two beads would give. The score and the counts are proved to be taken from the drum's own beads, at each refill, five times a second, and as a trial ends. Beads have no color, and dyeing is proved to leave the drum, its score and its chart as they were. Which wedge a place is in is only tested, and so is that the page and the ring show these figures, whatever the palette.
+**The score comes from actual neighbors, and ignores the colors.** Two beads are neighbors if the gap between them is under half a small bead's width. The score is how often neighbors differ in size, as a share of how often they would by chance, rounded down, and up to 100%. It's proved that:
 
-The proofs are about calls that return. All of the motion is only tested: that the surface slides, that a core and then petals form, that a still drum doesn't sort, that a paddle holds beads up, that beads fall through a narrow chute, that scoops make and keep a blend, that Sun's middle stays put, that Storm throws its beads, that no experiment jams in its first minute, and that a full drum without paddles goes on sliding. So is the page. Its tests look in the picture for the beads, the rim, the paddles, the ring and the sliding layer, and read its figures.
+- The score and each wedge's score are exactly what trying every two beads would give.
+- The score and the bead counts are taken from the drum's own beads: at each refill, five times a second, and as a trial ends.
+- Dyeing leaves the drum, its score and its chart as they were. To the rules, beads have no color.
+
+Which wedge a bead is in is only tested.
+
+**How the beads move is only tested.** The tests check that the surface slides, that a core and then petals form, and that a still drum doesn't sort. They check that a paddle holds beads up, that beads fall through a narrow chute, and that scoops make and keep a blend. They also check that Sun's middle stays put, that Storm throws its beads, that no experiment jams in its first minute, and that a full drum without paddles goes on sliding. The page's tests read its figures, and look in the picture for the beads, the rim, the paddles, the ring and the sliding layer.
 
 ## How it works
 
