@@ -2,8 +2,8 @@ import math { tau }
 import test_tabs { BrowserTab, css, open_tab, role, wait }
 import ./rules/beads { direction, point }
 import ./viewer {
-  bead_counts, census, colors_near, draw_floor, draw_spokes, fitted_count, held_line, is_on,
-  open_drum, open_unseen_drum, point_at, run_for, shown_score, tap_at, total_turns,
+  bead_counts, census, colors_near, draw_floor, draw_spokes, finish, fitted_count, held_line, is_on,
+  news, open_drum, open_unseen_drum, point_at, run_for, shown_score, tap_at, total_turns,
 }
 
 with test_tabs
@@ -19,18 +19,6 @@ fn open_quick_drum() -> BrowserTab {
 
 const purpose = "Put a design on trial, to see how well it keeps or makes a blend. "
   + "Each result is listed here, so you can compare paddles and speeds."
-
-fn news(tab: BrowserTab) -> Text { tab.texts(css(".trials > [role=status]")).join("") }
-
-fn finish(tab: BrowserTab) {
-  expect tab.is_visible(role(:button, "Stop"))
-  for _ in 0..300 {
-    wait(300ms)
-    if not tab.is_visible(role(:button, "Stop")) { return }
-  }
-
-  panic("the trial didn't end")
-}
 
 fn run_trial(tab: BrowserTab, button: Str) {
   tab.click(button)

@@ -1,6 +1,6 @@
 // Helpers that open the page, touch it and read its picture.
 import math { tau }
-import test_tabs { BrowserTab, TestColor, css, open_blank_tab, wait }
+import test_tabs { BrowserTab, TestColor, css, open_blank_tab, role, wait }
 import ./rules/beads { Point, direction, point }
 
 pub fn open_drum() -> BrowserTab {
@@ -79,6 +79,18 @@ pub fn bead_counts(tab: BrowserTab) -> (Int, Int) {
 }
 
 pub fn fitted_count(tab: BrowserTab) -> Text { tab.texts(css(".fitted"))[0] }
+
+pub fn news(tab: BrowserTab) -> Text { tab.texts(css(".trials > [role=status]")).join("") }
+
+pub fn finish(tab: BrowserTab) {
+  expect tab.is_visible(role(:button, "Stop"))
+  for _ in 0..300 {
+    wait(300ms)
+    if not tab.is_visible(role(:button, "Stop")) { return }
+  }
+
+  panic("the trial didn't end")
+}
 
 pub fn is_on(tab: BrowserTab, button: Str) -> Bool {
   tab.attribute(button, "aria-pressed") == "true"
