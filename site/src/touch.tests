@@ -62,3 +62,38 @@ test "a swipe that begins on a slider only scrolls the panel" {
   finish(tab)
   expect news(tab) == "Trial 1 ended at 94% (93% to 98%). Held throughout."
 }
+
+fn value_of(tab: BrowserTab, slider: Str) -> Int {
+  tab.value(slider).to_int() else panic("a slider has a number")
+}
+
+// The knob is 16 pixels wide, and its middle stops half of that from each end of the track.
+fn x_of(tab: BrowserTab, slider: Str, value: Int) -> F64 {
+  ends = ["min", "max"].filter_map(end => tab.attribute(slider, end)?.to_int())
+  8.0 + (tab.bounding_box(slider).width - 16.0) * F64(value - ends[0]) / F64(ends[1] - ends[0])
+}
+
+// Slides a finger sideways from the knob, and leaves it down.
+fn slide(tab: BrowserTab, slider: Str, to: Int) {
+  tab.finger_down(slider, x_of(tab, slider, value_of(tab, slider)), 10.0)
+  tab.finger_move(slider, x_of(tab, slider, to), 10.0)
+  wait(100ms)
+  expect value_of(tab, slider) == to
+}
+
+test "after an interrupted touch a slider goes back, and nothing else changes" {
+  set_time_limit(12m)
+  tab = open_phone()
+  tab.click("Keep a blend")
+  for (slider, to) in [("Fill", 68), (share, 70), ("Speed", 11), ("Copies", 7)] {
+    slide(tab, slider, to)
+    tab.cancel_touch()
+    wait(100ms)
+    expect readings(tab) == ["4: 1.7 rpm", "4: 4", "55: 55%", "45: 45%"]
+    expect census(tab) == "5,011 small, 1,265 large" and is_on_trial(tab)
+  }
+
+  tab.click("Refill blended")
+  wait(100ms)
+  expect census(tab) == "5,011 small, 1,265 large"
+}
