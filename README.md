@@ -7,6 +7,7 @@ A drum of large and small beads turns in the browser, drawn by WebGPU. The beads
 - **Use the keyboard** by tabbing to the drum. Arrows move the hand, Enter or Space puts it down or lifts it, and Escape drops a stroke.
 - **Choose the beads.** Set the fill and the share of small ones, which refills the drum, or pour in more by hand until it has about as much as Fill 85% gives.
 - **Choose the speed,** or reverse, rock, pause or hurry the drum. The rules of Rock are under Rocking, below.
+- **Use a touch screen.** A tap or a sideways slide sets a slider as the finger lifts. Until then the slider shows the value under the finger, and the drum and a trial go on. If the touch scrolls the panel or is interrupted, the slider goes back, and nothing else changes.
 - **Change the colors.** One choice dyes the beads in stripes, and one lights up the sliding layer.
 - **Start from an experiment:** Petals, Core, Sun, Mill or Storm.
 - **Put a design on trial,** and compare it with others. The rules are under Trials, below.

@@ -5,6 +5,7 @@ import ../rules/filling { FillPercent, Recipe, SharePercent }
 import ../rules/paddles { Paddle, in_fixed_order }
 import ../rules/standings { Setup }
 import ../rules/trial { trial_seed }
+import ./slider { Slider }
 import ./workshop
 
 // A trial's batch starts with the drum at rest, and so does one that sets a trial up again.
@@ -60,6 +61,8 @@ pub fn fill_with(chosen: Recipe) {
   refill(is_layered: chosen.is_layered)
 }
 
+fn in_percent(share: Int) -> Text { "{share}%" }
+
 pub view Controls(census: Census) {
   <section>
     <header>
@@ -68,31 +71,27 @@ pub view Controls(census: Census) {
         "{census.small.with_commas()} small, {census.large.with_commas()} large"
       </span>
     </header>
-    <label class="slider">
-      "Fill"
-      <input
-        type="range"
-        aria-label="Fill"
-        min="10"
-        max="85"
-        value={edit @fill}
-        on.change={refill()}
-      />
-      <span>"{@fill}%"</span>
-    </label>
-    <label class="slider">
-      "Small"
-      <input
-        type="range"
-        aria-label="Small beads' share"
-        min="10"
-        max="90"
-        step="5"
-        value={edit @small}
-        on.change={refill()}
-      />
-      <span>"{@small}%"</span>
-    </label>
+    <Slider
+      title="Fill"
+      aria-label="Fill"
+      min="10"
+      max="85"
+      setting={@fill}
+      words={in_percent}
+      on.input={@fill = value}
+      on.change={refill()}
+    />
+    <Slider
+      title="Small"
+      aria-label="Small beads' share"
+      min="10"
+      max="90"
+      step="5"
+      setting={@small}
+      words={in_percent}
+      on.input={@small = value}
+      on.change={refill()}
+    />
     <div class="buttons">
       <button on.click={refill()}><Icon name={icons.shuffle}/>"Refill blended"</button>
       <button on.click={refill(is_layered: true)}>

@@ -1,6 +1,7 @@
 // How fast the drum turns, and how fast time passes.
 import icons { Icon }
 import ../rules/drive { Drive, Notch, Rocking, speeds }
+import ./slider { Slider }
 
 var notch: Notch = 4
 var is_reversed = false
@@ -33,22 +34,19 @@ fn press_reverse() { (@is_reversed, @presses) = (not @is_reversed, @presses + 1)
 
 fn press_rock() { (@is_rocking, @presses) = (not @is_rocking, @presses + 1) }
 
-pub view Controls() {
-  live rpm = "{@setting.rpm().to_fixed(1)} rpm"
+fn in_rpm(notch: Int) -> Text { "{speeds[notch].to_fixed(1)} rpm" }
 
+pub view Controls() {
   <section>
-    <label class="slider">
-      "Speed"
-      <input
-        type="range"
-        aria-label="Speed"
-        aria-valuetext={@rpm}
-        min="0"
-        max={speeds.size - 1}
-        value={edit @notch}
-      />
-      <span>{@rpm}</span>
-    </label>
+    <Slider
+      title="Speed"
+      aria-label="Speed"
+      min="0"
+      max={speeds.size - 1}
+      setting={@notch}
+      words={in_rpm}
+      on.input={@notch = value}
+    />
     <div class="buttons motor">
       <button aria-pressed={@is_paused} on.click={@is_paused = not @is_paused}>
         <Icon name={icons.pause}/>"Pause"

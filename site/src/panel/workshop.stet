@@ -3,6 +3,7 @@ import icons { Icon }
 import extra/undo
 import ../rules/beads { Point }
 import ../rules/paddles { Paddle, most_paddles }
+import ./slider { Slider }
 
 type Copies = Int where 1 <= it <= 8
 
@@ -49,6 +50,8 @@ pub fn fit_sets(wanted: List<List<Paddle>>) {
   @history.change(edit @sets, (edit all) => { all = wanted })
 }
 
+fn in_digits(count: Int) -> Text { "{count}" }
+
 pub view Controls() {
   <section>
     <header>
@@ -57,11 +60,15 @@ pub view Controls() {
         if @fitted.is_empty() { "None yet" } else { "{@fitted.size} fitted" }
       </span>
     </header>
-    <label class="slider">
-      "Copies"
-      <input type="range" aria-label="Copies" min="1" max="8" value={edit @copies}/>
-      <span>"{@copies}"</span>
-    </label>
+    <Slider
+      title="Copies"
+      aria-label="Copies"
+      min="1"
+      max="8"
+      setting={@copies}
+      words={in_digits}
+      on.input={@copies = value}
+    />
     <div class="buttons">
       <button on.click={fit_only(paddles.fins())}>"Fins"</button>
       <button on.click={fit_only(paddles.scoops())}>"Scoops"</button>
