@@ -20,6 +20,8 @@ fn open_quick_drum() -> BrowserTab {
 const purpose = "Put a design on trial, to see how well it keeps or makes a blend. "
   + "Each result is listed here, so you can compare paddles and speeds."
 
+fn turns_so_far(tab: BrowserTab) -> Text { tab.texts(css(".trial-progress span"))[0] }
+
 fn run_trial(tab: BrowserTab, button: Str) {
   tab.click(button)
   finish(tab)
@@ -165,6 +167,33 @@ test "a poured bead abandons a trial, and so does Stop, and the drum goes on pas
   why = if is_poured { "a bead was poured in" } else { "you pressed Stop" }
   expect news(tab) == "A trial was abandoned because {why}." and total_turns(tab) > 5.5
   expect (bead_counts(tab).1 > before.1) == is_poured
+}
+
+test "Escape drops a stroke that's made with the mouse, and the trial goes on" {
+  set_time_limit(12m)
+  tab = open_unseen_drum()
+  tab.type("Fill", "20")
+  tab.type("Speed", "15")
+  tab.click("Keep a blend")
+  wait(1s)
+  point_at(tab, point(0.0, -100.0))
+  tab.pointer_down()
+  point_at(tab, point(30.0, -60.0))
+  wait(100ms)
+  stood_at = turns_so_far(tab)
+  wait(300ms)
+  expect turns_so_far(tab) == stood_at
+
+  tab.press("escape")
+  wait(300ms)
+  expect turns_so_far(tab) != stood_at
+  point_at(tab, point(60.0, 0.0))
+  tab.pointer_up()
+  expect fitted_count(tab) == "None yet" and tab.is_disabled("Undo")
+  finish(tab)
+  expect news(tab) == "Trial 1 ended at 94% (93% to 98%). Held throughout."
+  tap_at(tab, point(0.0, -100.0))
+  expect fitted_count(tab) == "4 fitted"
 }
 
 test "there's no trial at 0 rpm, or with nothing to mix, and every bead stays where it was" {
