@@ -1,14 +1,14 @@
 import math { tau }
 import random
-import test_tabs { TestColor, css, open_tab, role, wait }
-import ./rules/beads { direction, point }
+import test_tabs { BrowserTab, TestColor, css, open_tab, role, wait }
+import ./rules/beads { Point, direction, point }
 import ./rules/filling { Recipe }
 import ./rules/mixing
 import ./rules/paddles { Paddle }
 import ./viewer {
   bars_near, bead_counts, census, color_at, colors_near, draw_floor, draw_spokes, fitted_count,
   held_line, is_blue, is_dark, is_gold, is_green, is_red, is_silver, is_turning, on_gauge,
-  open_drum, pixel_of, point_at, run_for, shown_score, tap_at, total_turns,
+  open_drum, open_unseen_drum, pixel_of, point_at, run_for, shown_score, tap_at, total_turns,
 }
 
 with test_tabs
@@ -188,6 +188,85 @@ test "a stroke by keys is dropped by Escape, and kept if the focus or a pointer 
   tab.press_in(css("canvas"), "enter")
   tap_at(tab, point(80.0, 0.0))
   expect tab.is_visible("12 fitted")
+}
+
+type Grip = mouse | finger | keys
+
+fn put_down(tab: BrowserTab, grip: Grip, at: Point) {
+  match grip {
+    :mouse => {
+      point_at(tab, at)
+      tab.pointer_down()
+    }
+    :finger => tab.finger_down(css("canvas"), pixel_of(tab, at).x, pixel_of(tab, at).y)
+    :keys => tab.press_in(css("canvas"), "enter")
+  }
+}
+
+// Escape has lifted a hand that the keys put down, so they only move it.
+fn drag_and_let_go(tab: BrowserTab, grip: Grip, to: Point, while_down: fn()) {
+  match grip {
+    :mouse => point_at(tab, to)
+    :finger => tab.finger_move(css("canvas"), pixel_of(tab, to).x, pixel_of(tab, to).y)
+    :keys => tab.press("down")
+  }
+
+  while_down()
+  if grip == :mouse { tab.pointer_up() }
+  if grip == :finger { tab.finger_up() }
+}
+
+// Whether a stroke, or the dotted line for one, comes down from the top of the drum.
+fn shows_a_line(tab: BrowserTab) -> Bool {
+  run_for(tab, 40ms)
+  colors = List.filled_by(12, k => color_at(tab, point(0.0, F64(k) * 0.7 - 130.0)))
+  tab.set_gpu_drawing(false)
+  not colors.all(is_dark)
+}
+
+// A finger doesn't give the drum the focus. Petals has a tooltip, which Escape also closes.
+test "Escape ends a press of any tool by any means, wherever the focus is, and the next one works" {
+  set_time_limit(20m)
+  (grip, is_focus_moved) = each(
+    (Grip.keys, false),
+    (Grip.mouse, false),
+    (Grip.mouse, true),
+    (Grip.finger, false),
+    (Grip.finger, true),
+  )
+
+  tab = open_unseen_drum()
+  tab.type("Fill", "10")
+  tab.type("Speed", "12")
+  for tool in ["Pour small", "Pour large", "Draw paddles"] {
+    tab.click(tool)
+    wait(250ms)
+    before = census(tab)
+    put_down(tab, grip, point(0.0, -100.0))
+    if is_focus_moved {
+      tab.focus("Core")
+      tab.press("shift+tab")
+    }
+
+    wait(400ms)
+    tab.press("escape")
+    wait(250ms)
+    (turns, poured) = (total_turns(tab), census(tab))
+    expect (poured == before) == (tool == "Draw paddles")
+    drag_and_let_go(tab, grip, point(0.0, -60.0), () => {
+      wait(900ms)
+      expect total_turns(tab) > turns
+      if tool == "Draw paddles" { expect shows_a_line(tab) == (grip == :keys) }
+    })
+
+    wait(250ms)
+    expect census(tab) == poured and fitted_count(tab) == "None yet" and tab.is_disabled("Undo")
+  }
+
+  put_down(tab, grip, point(0.0, -100.0))
+  drag_and_let_go(tab, grip, point(0.0, -60.0), () => {})
+  if grip == :keys { tab.press("enter") }
+  expect fitted_count(tab) == "4 fitted"
 }
 
 test "scoops carry beads to the top of the drum, whether they're fitted before a refill or after" {
