@@ -4,7 +4,8 @@ A drum of large and small beads turns in the browser, drawn by WebGPU. The beads
 
 - **Watch the ring.** Its outer arc is the mixing score. The bars inside it turn with the drum, and score the wedge beside them.
 - **Draw paddles** by tapping or dragging in the drum, and try to hold the score at 75% or more. Each stroke is joined to the wall and copied around it. Time stands still while you draw. A paddle ends at 1.2 times the drum's width. The drum holds 24, and after that the oldest make room. Undo takes back any change to the paddles. They aren't kept after a reload.
-- **Use the keyboard** by tabbing to the drum. Arrows move the hand, Enter or Space puts it down or lifts it, and Escape drops a stroke.
+- **Use the keyboard** by tabbing to the drum. Arrows move the hand, and Enter or Space puts it down or lifts it.
+- **Press Escape** to drop a stroke or end a pour, whatever it's being made with. Time goes on, and the rest of that press does nothing. A dropped stroke fits nothing, and leaves nothing to undo.
 - **Choose the beads.** Set the fill and the share of small ones, which refills the drum, or pour in more by hand until it has about as much as Fill 85% gives.
 - **Choose the speed,** or reverse, rock, pause or hurry the drum. The rules of Rock are under Rocking, below.
 - **Use a touch screen.** A tap or a sideways slide sets a slider as the finger lifts. Until then the slider shows the value under the finger, and the drum and a trial go on. If the touch scrolls the panel or is interrupted, the slider goes back, and nothing else changes.

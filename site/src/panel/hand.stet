@@ -26,6 +26,10 @@ var seen_at: Point? = none
 type Holder = pointer(id: Int) | keys
 var holder: Holder? = none
 
+// After Escape a pointer still has the hand until it lifts, but does nothing with it.
+var is_dropped = false
+live is_down = @holder is not none and not @is_dropped
+
 live keys_at = if @seen_at is some(at) and at.length() < reach { at } else { resting_place }
 
 fn place(angle: F64) -> Point? { @seen_at?.rotate(direction(-angle)) }
@@ -37,7 +41,7 @@ pub fn preview(angle: F64) -> List<Paddle> {
 
 // What's being poured, and where.
 pub fn pouring(angle: F64) -> (BeadSize, Point)? {
-  if @holder is none { none } else { (try @tool.pours, try place(angle)) }
+  if @is_down { (try @tool.pours, try place(angle)) } else { none }
 }
 
 pub fn press(event: PointerEvent, angle: F64) {
@@ -69,11 +73,19 @@ pub fn press_key(event: KeyEvent, angle: F64) {
     "ArrowUp" => nudge(point(0.0, -1.0), angle)
     "ArrowDown" => nudge(point(0.0, 1.0), angle)
     "Enter" | " " => if not event.repeat { toggle(angle) }
-    "Escape" => snatch(:keys)
     else => return
   }
 
   event.prevent_default()
+}
+
+// The focus may be anywhere, since a finger doesn't give it to the drum.
+task drop_at_escape {
+  run while @is_down
+
+  await Window.wait_for_key("Escape")
+  workshop.cancel()
+  if @holder is some(:keys) { @holder = none } else { @is_dropped = true }
 }
 
 pub fn lose_focus() {
@@ -98,7 +110,7 @@ fn move_to(seen: Point, angle: F64) {
 }
 
 fn put_down(held_by: Holder, angle: F64) {
-  @holder = held_by
+  (@holder, @is_dropped) = (held_by, false)
   if @tool == :pen and place(angle) is some(at) and at.length() < reach { workshop.begin(at) }
 }
 
@@ -121,7 +133,7 @@ pub view KeyGuide() {
 
   <div
     class="key-cursor"
-    class.down={@holder is not none}
+    class.down={@is_down}
     style.translate="{@offset.x}cqmin {@offset.y}cqmin"
   ></div>
   <p id="key-help">
