@@ -46,6 +46,8 @@ pub type Machine {
   claim identical(@engine.barrier.fitted, @fitted)
   // A jammed drum has no turns waiting to be counted later.
   claim if @engine.drum.is_jammed() { @earned_since_report == 0.0 }
+  // Held is 0.0 beside any score under 75%.
+  claim if @report.mixing.overall is some(score) and score < 75 { @book.streak == 0.0 }
   // From a refill until the paddles change, no bead's center is under one.
   claim if @has_paddles_of_refill {
     every bead in @engine.drum.beads { not is_under(bead.at, @engine.barrier.pegs) }
@@ -219,6 +221,22 @@ pub fn Machine.beat(edit self, steps: Int, wanted_spin: F64) {
       and @earned_since_report == 0.0
       and (identical(@book.streak, old @book.streak)
         or (@book.streak == 0.0 and (@report.mixing.overall else 0) < 75))
+  }
+
+  // No turn from before a low score is left to count toward the next streak.
+  claim if (@beats % 12 == 0 or @has_ended_trial()) and (@report.mixing.overall else 0) < 75 {
+    @book.streak == 0.0 and @earned_since_report == 0.0
+  }
+
+  // A pause changes nothing else in the logbook, and costs a blended drum none of its streak.
+  claim if steps == 0 {
+    identical(@book.scores, old @book.scores)
+      and identical(@book.turns, old @book.turns)
+      and identical(@book.best_streak, old @book.best_streak)
+      and if (@report.mixing.overall else 0) >= 75 {
+        identical(@book.streak, old @book.streak)
+          and identical(@earned_since_report, old @earned_since_report)
+      }
   }
 
   // No jam begins in a pause, and one only ends as a score is taken.

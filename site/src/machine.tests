@@ -78,8 +78,9 @@ fn Model.step(edit self, wanted_spin: F64, met: Barrier) {
 }
 
 fn Model.take_score(edit self, score: Int, is_paused: Bool, met: Barrier) {
+  if score < 75 { (@held, @unscored) = (0.0, 0.0) }
   if not is_paused {
-    @held = if score >= 75 { @held + @unscored } else { 0.0 }
+    @held += @unscored
     (@best, @unscored) = (max(@best, @held), 0.0)
   }
 
@@ -115,6 +116,31 @@ test "only a drum that isn't jammed earns turns, through any paddles, speeds and
   }
 
   expect jammed_beats > 0 and model.best > 0.0
+}
+
+// Scoops keep this drum's score close to 75%, so it crosses that often, at any beat.
+test "Held counts just the turns since the last low score, through any pauses and Hurry" {
+  set_time_limit(10m)
+  seed = each(1..=3)
+  batch = Batch { recipe: Recipe { fill: 10, small: 45 }, seed, paddles: paddles.scoops() }
+  var rng = random.new(seed), running = Machine(batch), ended_in_pause = 0
+  var model = Model { drum: running.engine.drum }
+  met = Barrier(batch.paddles)
+  for beat in 1..=1800 {
+    pace = [0, 0, 1, 3][rng.below(4)]
+    running.beat(pace, spin_of(20.0))
+    for _ in 0..pace { model.step(spin_of(20.0), met) }
+    if beat % 12 == 0 {
+      score = running.report.mixing.overall else 0
+      ended_in_pause += Int(pace == 0 and score < 75 and model.held > 0.0)
+      model.take_score(score, pace == 0, met)
+    }
+
+    expect running.book.streak.is_near(model.held, 1e-9)
+    expect running.book.best_streak.is_near(model.best, 1e-9)
+  }
+
+  expect ended_in_pause > 0
 }
 
 test "a jam takes a second of the drum's own time, and ends at the next score that finds room" {
