@@ -123,6 +123,13 @@ A tumbled bed is looser than a new one, and may grow: by about 5% of the drum wi
 
 The proof allows a paddle to lie between a bead and that air. It's only tested that the layer stops at a paddle, and that the beads near air do slide.
 
+**A score under 75% resets Held.** It does so as it's shown under the drum, even while time stands still. No turn from before that score counts toward the next streak. Best is kept, and a pause adds nothing to the chart. The scores that a trial takes for its own curve don't touch Held. It's proved that:
+
+- Held is 0.0 whenever the drum's score is under 75%, and that such a score leaves no turn waiting to be counted.
+- A pause leaves Best, the total of turns and the chart as they were, and Held too unless the score is low.
+
+It's only tested that the turns after a low score do count.
+
 **A jammed drum says so, and earns no turns.** An overfilled drum may jam, as a real one may. A tumbled bed swells, and paddles can take the last of its air, which has been seen from Fill 75%. Paddles that seal the beads off from the air can jam even a half-empty drum. Fill's range and the layer's rule don't prevent either.
 
 - It's jammed once fewer than 1 bead in 100 has been in the sliding layer for a second. That's the drum's own second, so it stands still in a pause or a stroke, and Hurry shortens it. A drum with no beads isn't jammed.
@@ -130,7 +137,7 @@ The proof allows a paddle to lie between a bead and that air. It's only tested t
 - "Held at 75%" and Best stop at the figures that they show when the jam begins. So the turns since the last score, up to a fifth of a second's, don't count either. A jam resets neither, though a score under 75% still resets Held. The score, the ring, the chart and the total of turns go on.
 - The jam ends at a refill, or when a score is next taken with at least 1 bead in 100 in the layer. Scores are taken in a pause too.
 
-It's proved that a jam begins by that rule, that only a score or a refill ends one, and that Held and Best don't grow while it lasts. It's only tested that a score does end a jam once there's room, that a jam's turns aren't added afterward, that the other turns do count, and that a low score resets Held.
+It's proved that a jam begins by that rule, that only a score or a refill ends one, and that Held and Best don't grow while it lasts. It's only tested that a score does end a jam once there's room, that a jam's turns aren't added afterward, and that the other turns do count.
 
 **The solid mass of a stopped drum is still.** Within 5 seconds of a drum without paddles coming to rest, no bead moves that's more than a sixth of the drum's width below the surface. That's only tested. With paddles, the beads around a buried hollow stay loose, and a few that are pinched between paddles may go on trembling.
 

@@ -10,7 +10,7 @@ import ./rules/barrier { is_under }
 import ./rules/beads { BeadSize, Point }
 import ./rules/drive { Rocking }
 import ./rules/flow { step_seconds }
-import ./rules/logbook { Logbook }
+import ./rules/logbook { Logbook, blended_percent }
 import ./rules/paddles { Paddle }
 import ./rules/swing { Swing, begins_at, can_stop_near, step_stays_near }
 import ./rules/trial { Trial }
@@ -270,9 +270,13 @@ pub fn Machine.beat(edit self, steps: Int, wanted_spin: F64) {
 
     // A trial's drum is only jammed if it has jammed in this very step.
     if @trial is none { @engine.review_jam(@spin) }
+    score = @report.mixing.overall else 0
     if steps > 0 {
-      @book.record(@report.mixing.overall else 0, @turns_since_report, @earned_since_report)
+      @book.record(score, @turns_since_report, @earned_since_report)
       (@turns_since_report, @earned_since_report) = (0.0, 0.0)
+    } else if score < blended_percent {
+      @book.end_streak()
+      @earned_since_report = 0.0
     }
   }
 

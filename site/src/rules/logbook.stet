@@ -22,12 +22,14 @@ pub fn Logbook.record(edit self, score: Percent, turned: F64, earned: F64) {
 
   @turns += turned
   if score < blended_percent {
-    @streak = 0.0
+    @end_streak()
   } else if earned > 0.0 {
     @streak += earned
     @best_streak = max(@best_streak, @streak)
   }
 }
+
+pub fn Logbook.end_streak(edit self) { @streak = 0.0 }
 
 test "a streak ends when the score drops, and the best one is kept" {
   var book = Logbook()
