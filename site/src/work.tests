@@ -1,6 +1,7 @@
 // How much work a trial takes. A test counts calls and loop passes, so these times are the same on
 // every computer.
 import math { tau }
+import random
 import sim
 import tasks
 import ./machine { Machine }
@@ -88,4 +89,21 @@ test "24 paddles scribbled in one spot or in eight take at most twice the work o
   set_time_limit(10m)
   (copies, figures) = each((1, (93, 91, 95, 9704)), (8, (95, 95, 97, 9733)))
   expect figures_of(trial_within(turn_with_scoops * 10, stacked(scribble(), copies))) == figures
+}
+
+// Each stroke wanders to a spot, and is rubbed there in any direction. The strokes are a little
+// apart, as a hand's would be.
+test "paddles that overlap anywhere and in any way take at most twice the work of Scoops" {
+  set_time_limit(10m)
+  var rng = random.new(each(1..=2)), fitted = List<Paddle>()
+  (spot, copies) = (direction(rng.float() * tau) * each(0.0, 70.0, 110.0, 145.0), 1 + rng.below(4))
+  (start, reach) =
+    (spot.rotate(direction(rng.float())), direction(rng.float() * tau) * (3.0 + 20.0 * rng.float()))
+  while fitted.size + copies <= 24 {
+    var stroke = Paddle(start)
+    rub(edit stroke, spot + direction(rng.float() * tau) * (2.0 * rng.float()), reach)
+    fitted += stroke.repeated(copies)
+  }
+
+  expect trial_within(turn_with_scoops * 2, fitted, turns: 1.0) is some(run) and not run.is_jammed
 }
