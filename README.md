@@ -141,6 +141,8 @@ It's proved that a jam begins by that rule, that only a score or a refill ends o
 
 **The solid mass of a stopped drum is still.** Within 5 seconds of a drum without paddles coming to rest, no bead moves that's more than a sixth of the drum's width below the surface. That's only tested. With paddles, the beads around a buried hollow stay loose, and a few that are pinched between paddles may go on trembling.
 
+**Paddles that overlap cost about as much as any others.** With the opening beads at 20 rpm, 24 paddles that are scribbled in one spot take at most twice the work of Scoops. That's only tested.
+
 **The score comes from actual neighbors, and ignores the colors.** Two beads are neighbors if the gap between them is under half a small bead's width. The score is how often neighbors differ in size, as a share of how often they would by chance, rounded down, and up to 100%. It's proved that:
 
 - The score and each wedge's score are exactly what trying every two beads would give.

@@ -64,8 +64,8 @@ fn figures_of(run: Trial?) -> (Int, Int, Int, Int)? {
   (figures.average, figures.lowest, figures.highest, (try run).scores.sum())
 }
 
-// Scoops take a little more than this for each turn.
-const turn_with_scoops = 3s
+// Scoops take a little more than this for each turn. Lower it if they get faster.
+const turn_with_scoops = 2900ms
 
 test "Scoops take the work that other paddles are measured by" {
   set_time_limit(5m)

@@ -55,8 +55,8 @@ pub fn advance(
   var pairs = List<Pair>()
   for tick in 0..ticks {
     if tick % ticks_per_search == 0 {
-      pairs = neighbors.pairs(bodies.map(body => Disc { at: body.at, radius: body.size.radius }))
-      pairs.retain(pair => pair.first < loose.size)
+      discs = bodies.map(body => Disc { at: body.at, radius: body.size.radius })
+      pairs = neighbors.pairs(discs, held_count: held.size)
     }
 
     down = direction(-angle - spin * tick_seconds * F64(tick)).perpendicular()

@@ -35,39 +35,47 @@ pub spec fn could_be_bead(disc: Disc) -> Bool {
   is_inside(disc.at) and 0.0 <= disc.radius <= BeadSize.large.radius
 }
 
-pub fn pairs(discs: [Disc]) -> List<Pair> {
+// The last `held_count` discs are held in place, and aren't paired with each other. Thousands of
+// pegs may lie in one spot, so even trying those pairs would take too long.
+pub fn pairs(discs: [Disc], held_count: Size = 0) -> List<Pair> {
   // Nothing is found but neighbors.
   claim every pair in result { is_pair_of_neighbors(pair, discs) }
 
-  // Among beads in the drum, every pair of neighbors is found, and found once.
+  // Among beads in the drum, every pair of neighbors is found once, unless both are held.
   claim if every disc in discs { could_be_bead(disc) } {
     every pair: Pair {
-      result.count_of(pair) == Int(is_pair_of_neighbors(pair, discs))
+      result.count_of(pair)
+        == Int(is_pair_of_neighbors(pair, discs) and pair.first < discs.size - held_count)
     }
   }
 
-  // Each cell has a chain of the discs that have been seen in it, from the latest to the earliest.
+  loose_count = max(discs.size - held_count, 0)
+
+  // Each cell has a chain of the loose discs seen in it, from the latest to the earliest.
   var latest = List.filled(cells.cell_count(), nobody), earlier = List.filled(discs.size, nobody)
   var found = List<Pair>()
   spec homes = discs.map(disc => cells.cell_of(disc.at))
   for second, disc in discs {
-    invariant chains_start(latest, homes, second) and chains_go_on(earlier, homes, second)
-    invariant has_found(found, discs, homes, second, [], none)
+    invariant chains_start(latest, homes, min(second, loose_count))
+    invariant chains_go_on(earlier, homes, min(second, loose_count))
+    invariant has_found(found, discs, homes, loose_count, second, [], none)
 
     cell = cells.cell_of(disc.at)
     for k, offset in around {
-      invariant has_found(found, discs, homes, second, around[..k], none)
+      invariant has_found(found, discs, homes, loose_count, second, around[..k], none)
 
       var first = latest[cell + offset]
       while first != nobody {
-        invariant first == nobody or (0 <= first < second and homes[first] == cell + offset)
-        invariant has_found(found, discs, homes, second, around[..k], (offset, first))
+        invariant first == nobody
+          or (0 <= first < min(second, loose_count) and homes[first] == cell + offset)
+        invariant has_found(found, discs, homes, loose_count, second, around[..k], (offset, first))
 
         if are_neighbors(discs[first], disc) { found.push(Pair { first, second }) }
         first = earlier[first]
       }
     }
 
+    if second >= loose_count { continue }
     earlier[second] = latest[cell]
     latest[cell] = second
   }

@@ -28,6 +28,19 @@ test "every pair of neighbors is found once" (center: (i8, i8), spots: List<(i8,
   expect sorted_pairs(discs) == pairs_by_trying_all(discs)
 }
 
+// Beads meet in the order of their pairs, so another order would change a trial's figures.
+test "holding discs leaves out the pairs among them, and keeps the others in order" (
+  loose: List<(i8, i8, BeadSize)>,
+  held: List<(i8, i8, BeadSize)>,
+) {
+  discs = (loose + held).map(((x, y, size)) => Disc {
+    at: point(F64(x), F64(y)) / 8.0,
+    radius: size.radius,
+  })
+
+  expect pairs(discs, held_count: held.size) == pairs(discs).filter(pair => pair.first < loose.size)
+}
+
 test "every pair in a bed of beads is found once" {
   bed = filling.fill(Recipe { fill: 10, small: 40 }, 1)
   discs = bed.map(bead => Disc { at: bead.at, radius: bead.size.radius })

@@ -32,13 +32,17 @@ spec fn has_found(
   found: [Pair],
   discs: [Disc],
   homes: [Int],
+  loose_count: Int,
   second: Int,
   searched: [Int],
   partway: (Int, Int)?,
 ) -> Bool {
   every pair: Pair {
-    found.count_of(pair)
-      == Int(is_findable(pair, discs, homes) and is_passed(pair, homes, second, searched, partway))
+    found.count_of(pair) == Int(
+      pair.first < loose_count
+        and is_findable(pair, discs, homes)
+        and is_passed(pair, homes, second, searched, partway)
+    )
   }
 }
 
