@@ -19,9 +19,12 @@ It needs a browser that has WebGPU.
     stet prove    # proves the claims
     stet test     # runs the tests, which take about half an hour and need Chromium
 
-## A question for the owner
+## What the owner has decided
 
-**Should a trial be able to rock?** The ticket for Rock doesn't mention trials, and it must hold that the same paddles, Fill, Small, start, speed and direction always give the same figures. A trial that rocked would break that, so a trial switches Rock off. To compare rocking in the list, Rock would have to join those six settings, and be shown in each row.
+- A trial never rocks.
+- A design may lead by sealing the beads in, which does keep a blend.
+- A design may lead with fewer beads than its rivals, since a refill leaves out those under its paddles. Paddles that cover one size's layer change the mixture, and the row doesn't show that.
+- Two limits stay. A window as small as 320 by 256 has no room for the drum. A high-contrast theme hides most color swatches, and can make pressed buttons hard to read.
 
 ## Rocking
 
@@ -39,7 +42,7 @@ Rock is on or off, and is off when the page opens. While it's on, the drum goes 
 **Running one.** "Keep a blend" starts blended, and "Make a blend" starts in layers. A trial refills around the fitted paddles, at the chosen Fill and Small, and always with the same shuffle. Ordinary refills still differ. It ends any pause, switches Rock off, and turns the drum from rest for five turns, at the chosen speed and direction. Then the drum pauses.
 
 - At 0 rpm, or if the refill would have no score, the page says why there can be no trial. Nothing changes, so a trial that's running goes on.
-- Pause, Hurry, Copies, the colors and a dropped stroke don't disturb it. Nor does a press that changes nothing, such as Fins when they're fitted already, or pouring where no bead fits.
+- Pause, Hurry, Copies, the colors, scrolling, an interrupted touch and a dropped stroke don't disturb it. Nor does a press that changes nothing, such as Fins when they're fitted already, or pouring where no bead fits.
 - Stop abandons it. So does a change of paddles, speed or direction, switching Rock on, a poured bead, a refill, an experiment, "Set up again" or another trial. It leaves no row, the page says why, and the action has its usual effect. Stop doesn't pause the drum.
 - The order in which paddles were drawn makes no difference. Their exact places do, so use "Set up again" to repeat a design that was drawn by hand.
 
@@ -82,7 +85,9 @@ It's only tested that the drum does get to each end, and that turning either way
 - A trial's beads and scores depend only on its settings and its shuffle. Pauses, Hurry, colors, the frame rate and earlier beads make no difference, and don't abandon it.
 - A refill, a poured bead, rocking, and a change of paddles, speed or direction each abandon it.
 
-It's only tested that a trial records the drum's true score at each twentieth of a turn, that every trial gets the same shuffle, and that the order of drawing the paddles makes no difference.
+It's only tested that a trial records the drum's true score at each twentieth of a turn, that every trial gets the same shuffle, and that the order of drawing the paddles makes no difference. Tests also pin the figures of several trials, so that a change to the code can't move them unnoticed.
+
+**Scrolling, an interrupted touch on a slider and a dropped stroke never change a setting, the paddles or a trial.** That's only tested, with Chromium's emulated touches.
 
 **A row comes only from an undisturbed trial, and never changes.** That its trial is over is checked each time a row is added. It's proved that:
 
@@ -162,6 +167,6 @@ The code is in site/src.
 - rules/ has the beads, their motion and the score. Start with drum.stet, which has the main claims. The lemmas are in rules/proofs/.
 - engine.stet runs the rules as Wasm, and machine.stet keeps it in step with the panel. It also runs a trial, which replay.stet defines for the proof, and rocks the drum by rules/swing.stet.
 - picture/ has the shaders, and scene.stet there draws them from back to front.
-- panel/ has the controls, each with its own state, and app.stet puts the page together.
+- panel/ has the controls, each with its own state, and app.stet puts the page together. Every slider is slider.stet's, which keeps a scrolling finger from setting it.
 
-The panel uses Stet's look, icons, tooltips and undo history, and the list of trials is a data_table, as cards. It has no menu or dialog for the other parts to fit, and Stet has no part for charts. A trial's news isn't a toast, which would go before someone came back to a long trial, and could cover the drum. The drum's keys don't use widgets/shortcuts, which is for commands that work all over a page. The jam's notice isn't one of widgets/toasts, which go by a timer or a click, since it has to last just as long as the jam.
+The panel uses Stet's look, icons, tooltips and undo history, and the list of trials is a data_table, as cards. It has no menu or dialog for the other parts to fit, and Stet has no part for charts. A trial's news isn't a toast, which would go before someone came back to a long trial, and could cover the drum. The sliders are the browser's own, since widgets/range_slider is for two thumbs. The drum's keys don't use widgets/shortcuts, which is for commands that work all over a page, and Escape is only heard while the hand is down. The jam's notice isn't one of widgets/toasts, which go by a timer or a click, since it has to last just as long as the jam.
