@@ -91,8 +91,9 @@ pub fn Machine.load(edit self, batch: Batch) {
       and @has_paddles_of_refill
   }
 
-  // A refill ends any jam.
+  // A refill ends any jam, and no earlier turn counts toward its first streak.
   claim batch == old @batch or not @engine.drum.is_jammed()
+  claim batch == old @batch or (@book.streak == 0.0 and @earned_since_report == 0.0)
 
   // It starts a trial just if it's for one.
   claim batch == old @batch or (@trial is not none) == (batch.purpose is :trial(_))
