@@ -49,7 +49,7 @@ pub view Slider(
       on.change={if @touch is none { on.change() }}
       on.touchstart={@touch = :pressing(none)}
       on.pointerup={lift()}
-      on.pointercancel={if @touch is not none { @touch = :spent }}
+      on.pointercancel={if @touch is some(:pressing(_)) { @touch = :spent }}
       on.touchend={@touch = :ended}
       on.touchcancel={@touch = :ended}
       ...
