@@ -24,6 +24,7 @@ It needs a browser that has WebGPU.
 - A trial never rocks.
 - A design may lead by sealing the beads in, which does keep a blend.
 - A design may lead with fewer beads than its rivals, since a refill leaves out those under its paddles. Paddles that cover one size's layer change the mixture, and the row doesn't show that.
+- A finger that lands on a slider to stop a coasting panel may count as a tap. That hasn't been tried.
 - Two limits stay. A window as small as 320 by 256 has no room for the drum. A high-contrast theme hides most color swatches, and can make pressed buttons hard to read.
 
 ## Rocking
