@@ -690,3 +690,36 @@ test "once a full, fast drum has stopped, it's still full, and only its surface 
   // It was poured to about 90 units above the axle.
   expect F64(surface) * 5.0 - 145.0 <= -90.0
 }
+
+test "an experiment ends Pause and Reverse, keeps Hurry and the colors, and can be undone" {
+  set_time_limit(12m)
+  tab = open_unseen_drum()
+  for button in ["Fins", "Pause", "Reverse", "Hurry", "All alike"] { tab.click(button) }
+  for (title, beads, speed) in [
+    ("Core", "2,976 small, 1,142 large", "3.0 rpm"),
+    ("Sun", "5,670 small, 2,175 large", "3.0 rpm"),
+    ("Storm", "2,733 small, 690 large", "20.0 rpm"),
+  ] {
+    tab.click(title)
+    wait(100ms)
+    expect census(tab) == beads and tab.is_visible(speed) and fitted_count(tab) == "None yet"
+  }
+
+  expect not is_on(tab, "Pause") and not is_on(tab, "Reverse")
+  expect is_on(tab, "Hurry") and is_on(tab, "All alike")
+  tab.click("Undo")
+  expect fitted_count(tab) == "4 fitted"
+}
+
+test "the keys take the hand no further than the wall, where a press fits nothing" {
+  set_time_limit(12m)
+  tab = open_unseen_drum()
+  tab.click("Pause")
+  tab.type("Copies", "1")
+  tab.focus(css("canvas"))
+  for _ in 0..30 { tab.press("up") }
+  for key in ["enter", "enter"] { tab.press(key) }
+  expect fitted_count(tab) == "None yet"
+  for key in ["down", "down", "enter", "enter"] { tab.press(key) }
+  expect fitted_count(tab) == "1 fitted"
+}

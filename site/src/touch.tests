@@ -1,6 +1,7 @@
 // Fingers on the panel of a phone.
 import test_tabs { BrowserTab, css, open_blank_tab, role, wait }
-import ./viewer { census, finish, news }
+import ./rules/beads { point }
+import ./viewer { census, finish, fitted_count, news, pixel_of }
 
 with test_tabs
 
@@ -195,4 +196,32 @@ fn try_gesture(tab: BrowserTab, gesture: Gesture, slider: Str, to: Int) {
   expect gesture == :key or value_of(tab, slider) == if is_set { to } else { from }
   expect is_on_trial(tab) == (not is_set or slider == "Copies")
   expect (census(tab) != beads) == (is_set and (slider == "Fill" or slider == share))
+}
+
+test "a finger that slides Fill away and back before it lifts changes nothing" {
+  set_time_limit(12m)
+  tab = open_phone()
+  tab.click("Keep a blend")
+  slide(tab, "Fill", 68)
+  tab.finger_move("Fill", x_of(tab, "Fill", 55), 10.0)
+  wait(100ms)
+  tab.finger_up()
+  wait(300ms)
+  expect value_of(tab, "Fill") == 55 and census(tab) == "5,011 small, 1,265 large"
+  expect is_on_trial(tab)
+}
+
+test "an interrupted touch in the drum fits nothing, and a trial goes on" {
+  set_time_limit(12m)
+  tab = open_phone()
+  tab.click("Hurry")
+  start_quick_trial(tab)
+  (from, to) = (pixel_of(tab, point(0.0, -100.0)), pixel_of(tab, point(30.0, -60.0)))
+  tab.finger_down(css("canvas"), from.x, from.y)
+  tab.finger_move(css("canvas"), to.x, to.y)
+  wait(100ms)
+  tab.cancel_touch()
+  expect fitted_count(tab) == "None yet" and tab.is_disabled("Undo")
+  finish(tab)
+  expect news(tab) == "Trial 1 ended at 94% (93% to 98%). Held throughout."
 }

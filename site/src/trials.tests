@@ -499,3 +499,49 @@ test "the column says what it's for until it has a row, whose small print breaks
     expect box.height < 16.0 and not box.overlaps(tab.bounding_box("Set up again: trial 1"))
   }
 }
+
+// README.md gives this as its example.
+test "Mill makes a blend with its scoops, and not without them" {
+  set_time_limit(20m)
+  tab = open_unseen_drum()
+  for button in ["Mill", "Hurry"] { tab.click(button) }
+  run_trial(tab, "Make a blend")
+  expect news(tab) == "Trial 1 ended at 83% (82% to 85%). Blended at 1.35 turns."
+  tab.click("Clear")
+  run_trial(tab, "Make a blend")
+  expect news(tab) == "Trial 2 ended at 45% (42% to 50%). Never blended." and leaders(tab) == [1]
+}
+
+test "at Fill 20% and 20 rpm, Scoops lose a blend for a while, and a bare drum makes one" {
+  set_time_limit(12m)
+  tab = open_unseen_drum()
+  tab.type("Fill", "20")
+  tab.type("Speed", "15")
+  for button in ["Hurry", "Scoops"] { tab.click(button) }
+  run_trial(tab, "Keep a blend")
+  expect census(tab) == "1,744 small, 446 large"
+  expect news(tab) == "Trial 1 ended at 77% (74% to 80%). Fell under 75% at 4.75 turns."
+  tab.click("Clear")
+  run_trial(tab, "Make a blend")
+  expect census(tab) == "1,822 small, 460 large"
+  expect news(tab) == "Trial 2 ended at 95% (92% to 98%). Blended at 2.00 turns."
+}
+
+test "a click on the ring, a drag from beyond it and a right click fit nothing, and a trial goes on" {
+  set_time_limit(12m)
+  tab = open_unseen_drum()
+  tab.type("Fill", "20")
+  tab.type("Speed", "15")
+  for button in ["Hurry", "Keep a blend"] { tab.click(button) }
+  wait(500ms)
+  tap_at(tab, point(166.0, 0.0))
+  tab.point_at(css("canvas"), 2.0, 2.0)
+  tab.pointer_down()
+  point_at(tab, point(-30.0, -60.0))
+  wait(100ms)
+  tab.pointer_up()
+  tab.right_click(css("canvas"))
+  expect fitted_count(tab) == "None yet" and tab.is_disabled("Undo")
+  finish(tab)
+  expect news(tab) == "Trial 1 ended at 94% (93% to 98%). Held throughout."
+}
