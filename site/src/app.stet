@@ -18,14 +18,14 @@ import ./panel/trials
 import ./panel/workshop
 import ./picture/scene { Choices }
 import ./rules/flow { step_seconds }
-import ./rules/logbook { Logbook }
+import ./rules/logbook { Summary }
 
 const config = site.Config { wasm: ["site/src/engine"] }
 
 var screen: HTMLCanvasElement? = none
 var has_gpu: Bool? = none
 var report = Report {}
-var book = Logbook()
+var summary = Summary {}
 var is_jammed = false
 var angle = 0.0
 
@@ -79,7 +79,7 @@ fn advance(edit drum: Machine) {
 
 fn show(drum: Machine, canvas: HTMLCanvasElement) {
   @report = drum.report
-  @book = drum.book
+  @summary = drum.book.summary
   @is_jammed = drum.is_jammed()
   @angle = drum.angle()
   graphics.resize_to_display(canvas)
@@ -120,7 +120,7 @@ view Page() {
           <p>"Tumbling sorts these beads by size. Can you keep them blended?"</p>
         </hgroup>
         <experiments.Controls/>
-        <Chart book={@book}/>
+        <Chart summary={@summary}/>
         <motor.Controls/>
         <hand.Controls/>
         <workshop.Controls/>

@@ -10,7 +10,8 @@ import ./rules/barrier { is_under }
 import ./rules/beads { BeadSize, Point }
 import ./rules/drive { Rocking }
 import ./rules/flow { step_seconds }
-import ./rules/logbook { Logbook, blended_percent }
+import ./rules/logbook { Logbook }
+import ./rules/mixing { Percent }
 import ./rules/paddles { Paddle }
 import ./rules/swing { Swing, begins_at, can_stop_near, step_stays_near }
 import ./rules/trial { Trial }
@@ -33,8 +34,6 @@ pub type Machine {
   rocking: Rocking? = none,
   swing: Swing? = none,
   beats: Int = 0,
-  turns_since_report: F64 = 0.0,
-  earned_since_report: F64 = 0.0,
   pub readonly report: Report,
   pub readonly book: Logbook = Logbook(),
 
@@ -45,9 +44,9 @@ pub type Machine {
   // The beads meet the paddles that were last fitted, even after a refill.
   claim identical(@engine.barrier.fitted, @fitted)
   // A jammed drum has no turns waiting to be counted later.
-  claim if @engine.drum.is_jammed() { @earned_since_report == 0.0 }
+  claim if @engine.drum.is_jammed() { @book.earned == 0.0 }
   // Held is 0.0 beside any score under 75%.
-  claim if @report.mixing.overall is some(score) and score < 75 { @book.streak == 0.0 }
+  claim if @report.mixing.overall is some(score) and score < 75 { @book.summary.streak == 0.0 }
   // From a refill until the paddles change, no bead's center is under one.
   claim if @has_paddles_of_refill {
     every bead in @engine.drum.beads { not is_under(bead.at, @engine.barrier.pegs) }
@@ -93,7 +92,7 @@ pub fn Machine.load(edit self, batch: Batch) {
 
   // A refill ends any jam, and no earlier turn counts toward its first streak.
   claim batch == old @batch or not @engine.drum.is_jammed()
-  claim batch == old @batch or (@book.streak == 0.0 and @earned_since_report == 0.0)
+  claim batch == old @batch or @book.has_no_streak()
 
   // It starts a trial just if it's for one.
   claim batch == old @batch or (@trial is not none) == (batch.purpose is :trial(_))
@@ -108,7 +107,7 @@ pub fn Machine.load(edit self, batch: Batch) {
   @engine = Engine(batch.recipe, batch.seed, batch.paddles)
   @has_paddles_of_refill = proof_only(true)
   @report = @engine.report()
-  (@book, @turns_since_report, @earned_since_report) = (Logbook(), 0.0, 0.0)
+  @book = Logbook()
   (@trial, @steps_since_refill) = (trial_for(batch, @report), proof_only(Steps {}))
   if batch.purpose is not :play { (@spin, @rocking) = (0.0, none) }
   @swing = first_swing(@rocking, @engine.angle())
@@ -196,6 +195,8 @@ pub fn Machine.angle(self) -> F64 { @engine.angle() }
 
 pub fn Machine.is_jammed(self) -> Bool { @engine.is_jammed() }
 
+spec fn Machine.score(self) -> Percent { @report.mixing.overall else 0 }
+
 fn Machine.has_ended_trial(self) -> Bool { @trial is some(run) and run.is_over() }
 
 // A sixtieth of a second passes for the viewer, in which the drum takes `steps` steps. It takes
@@ -216,29 +217,10 @@ pub fn Machine.beat(edit self, steps: Int, wanted_spin: F64) {
     identical(@report, old @report)
   }
 
-  // A jammed drum earns nothing, now or later. It keeps its streak, unless its score is too low.
-  claim if old @is_jammed() or @is_jammed() {
-    identical(@book.best_streak, old @book.best_streak)
-      and @earned_since_report == 0.0
-      and (identical(@book.streak, old @book.streak)
-        or (@book.streak == 0.0 and (@report.mixing.overall else 0) < 75))
-  }
-
-  // No turn from before a low score is left to count toward the next streak.
-  claim if (@beats % 12 == 0 or @has_ended_trial()) and (@report.mixing.overall else 0) < 75 {
-    @book.streak == 0.0 and @earned_since_report == 0.0
-  }
-
-  // A pause changes nothing else in the logbook, and costs a blended drum none of its streak.
-  claim if steps == 0 {
-    identical(@book.scores, old @book.scores)
-      and identical(@book.turns, old @book.turns)
-      and identical(@book.best_streak, old @book.best_streak)
-      and if (@report.mixing.overall else 0) >= 75 {
-        identical(@book.streak, old @book.streak)
-          and identical(@earned_since_report, old @earned_since_report)
-      }
-  }
+  // A jammed drum earns nothing, a low score ends the streak, and a pause changes nothing else.
+  claim if old @is_jammed() or @is_jammed() { @book.has_earned_nothing_since(old @book, @score()) }
+  claim if (@beats % 12 == 0 or @has_ended_trial()) and @score() < 75 { @book.has_no_streak() }
+  claim if steps == 0 { @book.has_stood_still_since(old @book, @score()) }
 
   // No jam begins in a pause, and one only ends as a score is taken.
   claim if steps == 0 and not old @is_jammed() { not @is_jammed() }
@@ -271,14 +253,7 @@ pub fn Machine.beat(edit self, steps: Int, wanted_spin: F64) {
 
     // A trial's drum is only jammed if it has jammed in this very step.
     if @trial is none { @engine.review_jam(@spin) }
-    score = @report.mixing.overall else 0
-    if steps > 0 {
-      @book.record(score, @turns_since_report, @earned_since_report)
-      (@turns_since_report, @earned_since_report) = (0.0, 0.0)
-    } else if score < blended_percent {
-      @book.end_streak()
-      @earned_since_report = 0.0
-    }
+    @book.add_score(@report.mixing.overall else 0, is_paused: steps <= 0)
   }
 
   @ring.follow(@report.mixing, step_seconds)
@@ -291,7 +266,8 @@ fn Machine.step(edit self, wanted_spin: F64) {
   claim @engine.drum.beads.size == before.size
   claim every i, bead in @engine.drum.beads { bead.size == before[i].size }
   claim if old @is_jammed() { @is_jammed() }
-  claim identical(@book, old @book) and identical(@report, old @report) and @beats == old @beats
+  claim identical(@book.summary, old @book.summary)
+  claim identical(@report, old @report) and @beats == old @beats
   claim (@trial is none) == (old @trial is none)
 
   claim identical(@swing?.ends, old @swing?.ends)
@@ -329,10 +305,7 @@ fn Machine.step(edit self, wanted_spin: F64) {
   @engine.step(@spin)
   @steps_since_refill = proof_only(Steps { count: @steps_since_refill.count + 1 })
   turned = @spin.abs() * step_seconds / tau
-  @turns_since_report += turned
-
-  // A jam also drops what was earned since the last score, or Held would grow after it began.
-  @earned_since_report = if @engine.is_jammed() { 0.0 } else { @earned_since_report + turned }
+  @book.add_turns(turned, @engine.is_jammed())
 
   // A trial goes by steps and not by beats, so that Hurry and pauses make no difference to it.
   if edit @trial is some(run) {

@@ -5,7 +5,6 @@ import ./rules/bed
 import ./rules/drum { Drum }
 import ./rules/filling { Recipe }
 import ./rules/layer
-import ./rules/mixing
 import ./rules/paddles
 
 const opening = Recipe { fill: 55, small: 45 }
@@ -109,8 +108,8 @@ test "only a drum that isn't jammed earns turns, through any paddles, speeds and
       }
 
       expect running.is_jammed() == model.is_jammed
-      expect running.book.streak.is_near(model.held, 1e-9)
-      expect running.book.best_streak.is_near(model.best, 1e-9)
+      expect running.book.summary.streak.is_near(model.held, 1e-9)
+      expect running.book.summary.best_streak.is_near(model.best, 1e-9)
       jammed_beats += Int(model.is_jammed)
     }
   }
@@ -136,8 +135,8 @@ test "Held counts just the turns since the last low score, through any pauses an
       model.take_score(score, pace == 0, met)
     }
 
-    expect running.book.streak.is_near(model.held, 1e-9)
-    expect running.book.best_streak.is_near(model.best, 1e-9)
+    expect running.book.summary.streak.is_near(model.held, 1e-9)
+    expect running.book.summary.best_streak.is_near(model.best, 1e-9)
   }
 
   expect ended_in_pause > 0
@@ -220,7 +219,8 @@ test "a trial agrees with a slow model, whatever came before, through pauses, Hu
 
   (ended, scores) = modeled_trial(batch, spin_of(rpm))
   expect running.trial?.scores.map(score => Int(score)) == scores and running.engine.drum == ended
-  expect running.book.turns.is_near(5.0, 0.006) and running.report.mixing.overall == scores[100]
+  expect running.book.summary.turns.is_near(5.0, 0.006)
+    and running.report.mixing.overall == scores[100]
 
   running.beat(1, spin_of(rpm))
   expect running.trial is none and running.angle() != ended.angle
@@ -320,7 +320,7 @@ test "rocking agrees with a slow model, through any presses, speeds and pauses" 
       expect running.angle() == model.angle
     }
 
-    expect running.book.turns.is_near(model.turns, 1e-9)
+    expect running.book.summary.turns.is_near(model.turns, 1e-9)
     is_on = model.began_at is not none
     match if is_on or round % 2 == 0 { Press.all[rng.below(8)] } else { Press.rock } {
       :rock => {

@@ -1,5 +1,5 @@
 // The mixing score, in words and as a chart.
-import ../rules/logbook { Logbook, blended_percent, scores_kept }
+import ../rules/logbook { Summary, blended_percent, scores_kept }
 import ../rules/mixing { Percent }
 
 fn verdict(percent: Percent) -> Str {
@@ -34,11 +34,11 @@ fn line_through(scores: [Percent]) -> Text {
 
 expect line_through([100, 30]) == "0,0 1,70"
 
-pub view Chart(book: Logbook) {
-  live line = line_through(book.scores)
+pub view Chart(summary: Summary) {
+  live line = line_through(summary.scores)
 
   <section>
-    <header><h2>"Mixing"</h2><span>"{book.turns.to_fixed(1)} turns"</span></header>
+    <header><h2>"Mixing"</h2><span>"{summary.turns.to_fixed(1)} turns"</span></header>
     <svg
       class="chart"
       viewBox="0 -4 {scores_kept} 104"
@@ -46,13 +46,13 @@ pub view Chart(book: Logbook) {
       role="img"
       aria-label="The mixing score over the last two minutes"
     >
-      <polygon points="0,100 {@line} {max(book.scores.size - 1, 0)},100"/>
+      <polygon points="0,100 {@line} {max(summary.scores.size - 1, 0)},100"/>
       <line x1="0" x2={scores_kept} y1={100 - blended_percent} y2={100 - blended_percent}/>
       <polyline points={@line}/>
     </svg>
     <p>
-      "Held at {blended_percent}% or more for {book.streak.to_fixed(1)} turns. "
-      "Best: {book.best_streak.to_fixed(1)}."
+      "Held at {blended_percent}% or more for {summary.streak.to_fixed(1)} turns. "
+      "Best: {summary.best_streak.to_fixed(1)}."
     </p>
   </section>
 }
