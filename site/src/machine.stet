@@ -12,14 +12,11 @@ import ./rules/drive { Rocking }
 import ./rules/flow { step_seconds }
 import ./rules/logbook { Logbook }
 import ./rules/mixing { Percent }
+import ./rules/motor { Motor }
 import ./rules/paddles { Paddle }
-import ./rules/swing { Swing, begins_at, can_stop_near, step_stays_near }
 import ./rules/trial { Trial }
 
 const beats_per_report = 12
-
-// The motor changes its spin by at most this much in a step, so that it starts and stops smoothly.
-const spin_change = 0.03
 
 spec data Steps { count: Int = 0 }
 
@@ -30,9 +27,7 @@ pub type Machine {
   has_paddles_of_refill: ProofOnly<Bool> = proof_only(true),
   times_dyed: Int = 0,
   ring: Ring = Ring(),
-  spin: F64 = 0.0,
-  rocking: Rocking? = none,
-  swing: Swing? = none,
+  motor: Motor = Motor(),
   beats: Int = 0,
   pub readonly report: Report,
   pub readonly book: Logbook = Logbook(),
@@ -51,8 +46,8 @@ pub type Machine {
   claim if @has_paddles_of_refill {
     every bead in @engine.drum.beads { not is_under(bead.at, @engine.barrier.pegs) }
   }
-  // It swings just while Rock is on, and never in a trial.
-  claim (@swing is none) == (@rocking is none) and (@swing is none or @trial is none)
+  // A trial never rocks.
+  claim @motor.swing is none or @trial is none
   // A jam ends a trial at once.
   claim if @trial is some(run) { run.is_jammed == @engine.drum.is_jammed() }
   // A trial's beads and scores come from its batch alone, so nothing has disturbed one that's here.
@@ -64,7 +59,12 @@ pub type Machine {
           @steps_since_refill.count,
           replay.begun(@batch.recipe, @batch.seed, @batch.paddles, wanted),
         ),
-        some(Replay { drum: @engine.drum, barrier: @engine.barrier, spin: @spin, trial: run }),
+        some(Replay {
+          drum: @engine.drum,
+          barrier: @engine.barrier,
+          spin: @motor.spin,
+          trial: run,
+        }),
       )
   }
 
@@ -99,8 +99,8 @@ pub fn Machine.load(edit self, batch: Batch) {
 
   // An ordinary refill begins the first swing again, and a trial's stops the rocking.
   claim batch == old @batch
-    or (@is_at_first_swing()
-      and @rocking == if batch.purpose is :play { old @rocking } else { none })
+    or (@motor.is_at_first_swing(@engine.drum.angle)
+      and @motor.rocking() == if batch.purpose is :play { old @motor.rocking() } else { none })
 
   if batch == @batch { return }
   (@batch, @fitted) = (batch, batch.paddles)
@@ -109,40 +109,31 @@ pub fn Machine.load(edit self, batch: Batch) {
   @report = @engine.report()
   @book = Logbook()
   (@trial, @steps_since_refill) = (trial_for(batch, @report), proof_only(Steps {}))
-  if batch.purpose is not :play { (@spin, @rocking) = (0.0, none) }
-  @swing = first_swing(@rocking, @engine.angle())
+  if batch.purpose is not :play { @motor = Motor() }
+  @motor.rock(@motor.rocking(), @engine.angle())
 }
 
 // Begins to rock from where the drum is, or stops rocking, unless it has this request already.
 pub fn Machine.rock(edit self, wanted: Rocking?) {
-  claim @rocking == wanted
-  claim if wanted == old @rocking {
+  claim @motor.rocking() == wanted
+  claim if wanted == old @motor.rocking() {
     identical(self, old self)
   } else {
-    @is_at_first_swing() and @trial is none
+    @motor.is_at_first_swing(@engine.drum.angle) and @trial is none
   }
 
   claim identical(@engine.drum, old @engine.drum)
-    and identical(@spin, old @spin)
+    and identical(@motor.spin, old @motor.spin)
     and identical(@book, old @book)
 
-  if wanted == @rocking { return }
-  (@rocking, @swing, @trial) = (wanted, first_swing(wanted, @engine.angle()), none)
+  if wanted == @motor.rocking() { return }
+  @motor.rock(wanted, @engine.angle())
+  @trial = none
 }
 
-fn first_swing(wanted: Rocking?, angle: F64) -> Swing? { Swing(angle, try wanted?.is_reversed) }
+spec fn Machine.is_near_ends(self) -> Bool { @motor.is_near_ends(@engine.drum.angle) }
 
-spec fn Machine.is_at_first_swing(self) -> Bool {
-  (some(swing), some(wanted)) = (@swing, @rocking) else return true
-  begins_at(swing, @engine.drum.angle, wanted.is_reversed)
-    and if @spin.abs() <= 2.1 and @engine.drum.angle.abs() <= 1e9 { @is_near_ends() }
-}
-
-spec fn Machine.is_near_ends(self) -> Bool {
-  @swing is some(swing) and can_stop_near(swing.ends, @engine.drum.angle, @spin)
-}
-
-spec fn Machine.motion(self) -> (Swing?, F64, F64) { (@swing, @engine.drum.angle, @spin) }
+spec fn Machine.motion(self) -> (Motor, F64) { (@motor, @engine.drum.angle) }
 
 pub fn Machine.fit(edit self, wanted: List<Paddle>) {
   claim identical(@motion(), old @motion())
@@ -231,7 +222,7 @@ pub fn Machine.beat(edit self, steps: Int, wanted_spin: F64) {
     == (old @trial is some(run) and not run.is_over() and run.spin == wanted_spin)
 
   // Rocking never creeps. No pace or speed moves the ends, or takes the drum far past one.
-  claim identical(@swing?.ends, old @swing?.ends)
+  claim identical(@motor.swing?.ends, old @motor.swing?.ends)
   claim if old @is_near_ends() and wanted_spin.abs() <= 2.095 { @is_near_ends() }
   claim if steps == 0 { identical(@motion(), old @motion()) }
 
@@ -252,7 +243,7 @@ pub fn Machine.beat(edit self, steps: Int, wanted_spin: F64) {
     @report = @engine.report()
 
     // A trial's drum is only jammed if it has jammed in this very step.
-    if @trial is none { @engine.review_jam(@spin) }
+    if @trial is none { @engine.review_jam(@motor.spin) }
     @book.add_score(@report.mixing.overall else 0, is_paused: steps <= 0)
   }
 
@@ -270,41 +261,17 @@ fn Machine.step(edit self, wanted_spin: F64) {
   claim identical(@report, old @report) and @beats == old @beats
   claim (@trial is none) == (old @trial is none)
 
-  claim identical(@swing?.ends, old @swing?.ends)
+  claim identical(@motor.swing?.ends, old @motor.swing?.ends)
   claim if old @is_near_ends() and wanted_spin.abs() <= 2.095 { @is_near_ends() }
 
-  // A swing turns back just when it has reached the end that it was heading for.
-  claim if old @swing is some(last) and last.ends.low < last.ends.high {
-    angle = old @engine.drum.angle
-    has_arrived = if last.is_clockwise { angle >= last.ends.high } else { angle <= last.ends.low }
-    @swing?.is_clockwise == (last.is_clockwise != has_arrived)
-  }
-
-  // The motor eases toward the chosen speed, the swing's way, or with Rock off the chosen way.
-  claim if @trial is none {
-    speed = wanted_spin.abs()
-    goal = match @swing?.is_clockwise {
-      some(true) => speed
-      some(false) => -speed
-      none => wanted_spin
-    }
-
-    identical(@spin, old @spin + (goal - old @spin).clamp(-0.03, 0.03))
-  }
+  claim @motor.has_steered_from(old @motor, old @engine.drum.angle)
+  claim if @trial is none { @motor.has_eased_from(old @motor, wanted_spin) }
 
   // A trial's own setting is used, so that nothing from outside it reaches the drum.
-  var aim = @trial?.spin else wanted_spin
-  if edit @swing is some(swing) { aim = swing.steer(@engine.angle(), wanted_spin.abs()) }
-  proof {
-    if old @is_near_ends() and wanted_spin.abs() <= 2.095 and @swing is some(swing) {
-      step_stays_near(swing.ends, @engine.drum.angle, @spin, aim)
-    }
-  }
-
-  @spin += (aim - @spin).clamp(-spin_change, spin_change)
-  @engine.step(@spin)
+  @motor.step(@trial?.spin else wanted_spin, @engine.angle())
+  @engine.step(@motor.spin)
   @steps_since_refill = proof_only(Steps { count: @steps_since_refill.count + 1 })
-  turned = @spin.abs() * step_seconds / tau
+  turned = @motor.spin.abs() * step_seconds / tau
   @book.add_turns(turned, @engine.is_jammed())
 
   // A trial goes by steps and not by beats, so that Hurry and pauses make no difference to it.

@@ -270,7 +270,7 @@ test "an ordinary refill leaves the drum turning, and setting a trial up again s
   for _ in 0..10 { running.beat(1, 0.2) }
   (purpose, spin) = each((hopper.Purpose.play, 0.2), (hopper.Purpose.set_up_again, 0.0))
   running.load(Batch { recipe: shallow, seed: 2, purpose })
-  expect running.spin.is_near(spin, 1e-9) and running.trial is none
+  expect running.motor.spin.is_near(spin, 1e-9) and running.trial is none
 }
 
 // A slow model of the motor. It knows where the first swing began, and whether it's going back.
@@ -359,7 +359,7 @@ test "at 20 rpm the thirtieth swing runs as far past its end as the first, at an
     (heading, end) = if swing % 2 == 1 { (way, 0.25 + way * tau / 2.0) } else { (-way, 0.25) }
     loop {
       running.beat([0, 1, 3][rng.below(3)], spin_of(20.0) * way)
-      if running.spin * heading < 0.0 { break }
+      if running.motor.spin * heading < 0.0 { break }
     }
 
     expect 0.19 <= (running.angle() - end) * heading / tau <= 0.2
