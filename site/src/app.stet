@@ -16,6 +16,7 @@ import ./panel/results { Results }
 import ./panel/score { Chart, Score }
 import ./panel/trials
 import ./panel/workshop
+import ./picture/ring { Ring }
 import ./picture/scene { Choices }
 import ./rules/flow { step_seconds }
 import ./rules/logbook { Summary }
@@ -44,7 +45,7 @@ task find_gpu {
 
 // The beads are kept on the CPU, so they only pause while there's no GPU.
 task play {
-  var drum = Machine(hopper.batch)
+  var drum = Machine(hopper.batch), ring = Ring()
   var last_frame = await Window.next_frame(), unspent = step_seconds / 4.0
   loop {
     now = await Window.next_frame()
@@ -57,10 +58,11 @@ task play {
 
     while unspent >= step_seconds {
       advance(edit drum)
+      ring.follow(drum.report.mixing, step_seconds)
       unspent -= step_seconds
     }
 
-    show(drum, canvas)
+    show(drum, ring, canvas)
   }
 }
 
@@ -77,13 +79,13 @@ fn advance(edit drum: Machine) {
   trials.follow(drum.trial)
 }
 
-fn show(drum: Machine, canvas: HTMLCanvasElement) {
+fn show(drum: Machine, ring: Ring, canvas: HTMLCanvasElement) {
   @report = drum.report
   @summary = drum.book.summary
   @is_jammed = drum.is_jammed()
   @angle = drum.angle()
   graphics.resize_to_display(canvas)
-  drum.draw(canvas, Choices {
+  drum.draw(canvas, ring, Choices {
     palette: colors.palette,
     paddles: workshop.fitted + workshop.sketched,
     preview: hand.preview(@angle),

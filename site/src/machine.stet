@@ -1,4 +1,5 @@
-// The drum at work. It follows the panel's settings, and has what the picture needs.
+// The drum at work. It follows what the panel asks for, and on each beat it moves the motor, the
+// beads, the logbook and any trial along together. Each of those has its own rules, in rules/.
 import browser
 import math { tau }
 import ./engine { Engine, Report, is_report_on, is_snapshot_of }
@@ -9,6 +10,7 @@ import ./replay { Replay }
 import ./rules/barrier { is_under }
 import ./rules/beads { BeadSize, Point }
 import ./rules/drive { Rocking }
+import ./rules/drum { Drum }
 import ./rules/flow { step_seconds }
 import ./rules/logbook { Logbook }
 import ./rules/mixing { Percent }
@@ -22,18 +24,23 @@ spec data Steps { count: Int = 0 }
 
 pub type Machine {
   engine: Engine,
+  motor: Motor = Motor(),
+
+  // The panel asks again on every beat, so these are kept to tell when it wants something new.
   batch: Batch,
   fitted: List<Paddle>,
-  has_paddles_of_refill: ProofOnly<Bool> = proof_only(true),
   times_dyed: Int = 0,
-  ring: Ring = Ring(),
-  motor: Motor = Motor(),
+
+  // `report` has the last score and counts that were taken, and `book` how the scores have gone.
   beats: Int = 0,
   pub readonly report: Report,
   pub readonly book: Logbook = Logbook(),
 
   // A trial is dropped as soon as it's disturbed. One that's over is kept until the next beat.
   pub readonly trial: Trial?,
+
+  // Only the claims read these.
+  has_paddles_of_refill: ProofOnly<Bool> = proof_only(true),
   steps_since_refill: ProofOnly<Steps> = proof_only(Steps {}),
 }
   // The beads meet the paddles that were last fitted, even after a refill.
@@ -193,11 +200,7 @@ fn Machine.has_ended_trial(self) -> Bool { @trial is some(run) and run.is_over()
 // A sixtieth of a second passes for the viewer, in which the drum takes `steps` steps. It takes
 // fewer if a trial ends.
 pub fn Machine.beat(edit self, steps: Int, wanted_spin: F64) {
-  spec before = old @engine.drum.beads
-
-  // No bead is lost or duplicated, and none changes its size.
-  claim @engine.drum.beads.size == before.size
-  claim every i, bead in @engine.drum.beads { bead.size == before[i].size }
+  claim has_same_beads(@engine.drum, old @engine.drum)
 
   // Five times a second, and as a trial ends, the score and the counts are those of the beads as
   // they now are.
@@ -236,26 +239,29 @@ pub fn Machine.beat(edit self, steps: Int, wanted_spin: F64) {
     if @has_ended_trial() { break }
   }
 
-  @beats += 1
-
   // The drum pauses after a trial, which would leave its last turns out of the logbook.
-  if @beats % beats_per_report == 0 or @has_ended_trial() {
-    @report = @engine.report()
+  @beats += 1
+  if @beats % beats_per_report == 0 or @has_ended_trial() { @take_score(is_paused: steps <= 0) }
+}
 
-    // A trial's drum is only jammed if it has jammed in this very step.
-    if @trial is none { @engine.review_jam(@motor.spin) }
-    @book.add_score(@report.mixing.overall else 0, is_paused: steps <= 0)
-  }
+// No bead is lost or duplicated, and none changes its size.
+spec fn has_same_beads(now: Drum, before: Drum) -> Bool {
+  now.beads.size == before.beads.size
+    and every i, bead in now.beads { bead.size == before.beads[i].size }
+}
 
-  @ring.follow(@report.mixing, step_seconds)
+fn Machine.take_score(edit self, is_paused: Bool) {
+  @report = @engine.report()
+  @book.add_score(@report.mixing.overall else 0, is_paused)
+
+  // A trial's drum is only jammed if it has jammed in this very step.
+  if @trial is none { @engine.review_jam(@motor.spin) }
 }
 
 fn Machine.step(edit self, wanted_spin: F64) {
   require not @has_ended_trial()
-  spec before = old @engine.drum.beads
 
-  claim @engine.drum.beads.size == before.size
-  claim every i, bead in @engine.drum.beads { bead.size == before[i].size }
+  claim has_same_beads(@engine.drum, old @engine.drum)
   claim if old @is_jammed() { @is_jammed() }
   claim identical(@book.summary, old @book.summary)
   claim identical(@report, old @report) and @beats == old @beats
@@ -280,9 +286,9 @@ fn Machine.step(edit self, wanted_spin: F64) {
   }
 }
 
-pub fn Machine.draw(self, canvas: HTMLCanvasElement, choices: Choices) {
+pub fn Machine.draw(self, canvas: HTMLCanvasElement, ring: Ring, choices: Choices) {
   claim scene.draw.calls.size == 1
   claim before scene.draw(_, snapshot, _, _) { is_snapshot_of(snapshot, @engine.drum) }
 
-  scene.draw(canvas, @engine.snapshot(), @ring, choices)
+  scene.draw(canvas, @engine.snapshot(), ring, choices)
 }

@@ -2,7 +2,6 @@ import random
 import ./rules/barrier { Barrier }
 import ./rules/beads { point }
 import ./rules/bed
-import ./rules/drum { Drum }
 import ./rules/filling { Recipe }
 import ./rules/layer
 import ./rules/paddles
