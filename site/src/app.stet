@@ -30,6 +30,10 @@ var summary = Summary {}
 var is_jammed = false
 var angle = 0.0
 
+// The picture shows the workshop's paddles as they were drawn, with the newest on top. The beads
+// meet the same paddles, but their order changes how a drum runs, so the batch has a say in it.
+live paddles_for_beads = hopper.batch.in_order(workshop.fitted)
+
 // A browser may take its GPU away, as after a long sleep, and then have none for a while.
 task find_gpu {
   loop {
@@ -68,7 +72,7 @@ task play {
 
 fn advance(edit drum: Machine) {
   drum.load(hopper.batch)
-  drum.fit(hopper.fitted)
+  drum.fit(@paddles_for_beads)
   drum.rock(motor.rocking)
   drum.dye(colors.times_dyed)
   if hand.pouring(drum.angle()) is some((size, at)) { drum.pour(size, at) }

@@ -3,11 +3,11 @@
 import browser
 import math { tau }
 import ./engine { Engine, Report, is_report_on, is_snapshot_of }
-import ./panel/hopper { Batch }
 import ./picture/ring { Ring }
 import ./picture/scene { Choices }
 import ./replay { Replay }
 import ./rules/barrier { is_under }
+import ./rules/batch { Batch }
 import ./rules/beads { BeadSize, Point }
 import ./rules/drive { Rocking }
 import ./rules/drum { Drum }

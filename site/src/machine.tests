@@ -1,5 +1,6 @@
 import random
 import ./rules/barrier { Barrier }
+import ./rules/batch { Purpose }
 import ./rules/beads { point }
 import ./rules/bed
 import ./rules/filling { Recipe }
@@ -267,7 +268,7 @@ test "a jam ends a trial at that very step, at any pace" {
 test "an ordinary refill leaves the drum turning, and setting a trial up again stops it" {
   var running = Machine(Batch { recipe: shallow, seed: 1 })
   for _ in 0..10 { running.beat(1, 0.2) }
-  (purpose, spin) = each((hopper.Purpose.play, 0.2), (hopper.Purpose.set_up_again, 0.0))
+  (purpose, spin) = each((Purpose.play, 0.2), (Purpose.set_up_again, 0.0))
   running.load(Batch { recipe: shallow, seed: 2, purpose })
   expect running.motor.spin.is_near(spin, 1e-9) and running.trial is none
 }

@@ -5,7 +5,7 @@ import random
 import sim
 import tasks
 import ./machine { Machine }
-import ./panel/hopper { Batch }
+import ./rules/batch { Batch }
 import ./rules/beads { Point, direction, point }
 import ./rules/filling { Recipe }
 import ./rules/paddles { Paddle }

@@ -1,37 +1,18 @@
 // What the drum is filled with.
 import icons { Icon }
 import ../engine { Census }
+import ../rules/batch { Batch, Purpose }
 import ../rules/filling { FillPercent, Recipe, SharePercent }
-import ../rules/paddles { Paddle, in_fixed_order }
 import ../rules/standings { Setup }
 import ../rules/trial { trial_seed }
 import ./slider { Slider }
 import ./workshop
 
-// A trial's batch starts with the drum at rest, and so does one that sets a trial up again.
-pub type Purpose = play | trial(spin: F64) | set_up_again
-
-// A batch is laid around the `paddles` that were fitted when it was asked for, even if they change
-// before the next frame. Its `number` tells it from an earlier one that was just the same.
-pub data Batch {
-  recipe: Recipe,
-  seed: Int,
-  paddles: List<Paddle> = [],
-  purpose: Purpose = :play,
-  number: Int = 1,
-}
-
 var fill: FillPercent = 55
 var small: SharePercent = 45
 
+// The latest refill that was asked for. The machine loads it on its next beat.
 pub var batch = Batch { recipe: Recipe { fill: @fill, small: @small }, seed: 1 }
-
-// The paddles that are fitted. They stay in a trial's order until they change.
-pub live fitted = if in_fixed_order(workshop.fitted) == @batch.paddles {
-  @batch.paddles
-} else {
-  workshop.fitted
-}
 
 pub fn recipe(is_layered: Bool) -> Recipe { Recipe { fill: @fill, small: @small, is_layered } }
 

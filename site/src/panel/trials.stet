@@ -2,6 +2,7 @@
 import icons { Icon }
 import ../engine { Engine }
 import ../rules/mixing { Percent }
+import ../rules/paddles { in_fixed_order }
 import ../rules/standings { Setup, Standings }
 import ../rules/trial { Trial, turns_in_trial }
 import ./figures
@@ -94,7 +95,7 @@ pub fn abandon(cause: Cause) {
 
 fn change_since(begun: Running) -> Cause? {
   if hopper.batch.number != begun.batch_number { return :refill }
-  if hopper.fitted != hopper.batch.paddles { return :paddles }
+  if in_fixed_order(workshop.fitted) != begun.setup.paddles() { return :paddles }
   if motor.setting.notch != begun.setup.drive.notch { return :speed }
   if motor.setting.is_reversed != begun.setup.drive.is_reversed { return :direction }
   if motor.rocking is not none { return :rock }

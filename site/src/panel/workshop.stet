@@ -1,4 +1,5 @@
-// The paddles that have been fitted, and the one that's being drawn.
+// The paddles that have been fitted, and the one that's being drawn. Only this file changes them.
+// A batch, a trial's setup and the machine each keep a copy.
 import icons { Icon }
 import extra/undo
 import ../rules/beads { Point }
@@ -15,6 +16,7 @@ var history = undo.History<List<List<Paddle>>>.new()
 var sketch: Paddle? = none
 var copies: Copies = 4
 
+// These are in the order that they were drawn in.
 pub live fitted = @sets.flat_map(set => set)
 pub live sketched: List<Paddle> = @sketch?.repeated(@copies) else []
 
