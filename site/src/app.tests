@@ -2,6 +2,7 @@ import math { tau }
 import random
 import test_tabs { BrowserTab, TestColor, css, open_tab, role, wait }
 import ./rules/beads { Point, direction, point }
+import ./rules/bed { is_hidden }
 import ./rules/filling { Recipe }
 import ./rules/mixing
 import ./rules/paddles { Paddle }
@@ -317,11 +318,9 @@ test "a refill goes around the paddles of that moment, and clearing them adds no
   expect census(tab) == "5,011 small, 1,265 large"
 }
 
-// The counts for a recipe, less the beads whose centers are within 2.2 of a peg's.
+// The counts for a recipe, less the beads that the paddles would hide.
 fn counts_around(fitted: [Paddle], recipe: Recipe, seed: Int) -> (Int, Int) {
-  pegs = paddles.pegs_of(fitted)
-  kept =
-    filling.fill(recipe, seed).filter(bead => pegs.all(peg => (peg.at - bead.at).length() >= 2.2))
+  kept = filling.fill(recipe, seed).filter(bead => not is_hidden(bead, fitted))
   (kept.count(bead => bead.size == :small), kept.count(bead => bead.size == :large))
 }
 

@@ -2,21 +2,16 @@ import random
 import ./rules/barrier { Barrier }
 import ./rules/batch { Purpose }
 import ./rules/beads { point }
-import ./rules/bed
+import ./rules/bed { is_hidden }
 import ./rules/filling { Recipe }
 import ./rules/layer
 import ./rules/paddles
+import ./rules/rpm { spin_of }
 
 const opening = Recipe { fill: 55, small: 45 }
 const mill = Recipe { fill: 35, small: 45, is_layered: true }
 
 fn spokes() -> List<Paddle> { Paddle(point(0.0, 0.0)).repeated(24) }
-
-fn spin_of(rpm: F64) -> F64 { rpm * tau / 60.0 }
-
-fn is_hidden(at: Point, fitted: [Paddle]) -> Bool {
-  fitted.any(paddle => paddle.pegs.any(peg => (peg - at).length() < 2.2))
-}
 
 test "a refill leaves out just the beads that its own paddles would hide" {
   set_time_limit(2m)
@@ -29,7 +24,7 @@ test "a refill leaves out just the beads that its own paddles would hide" {
 
   var running = Machine(Batch { recipe: opening, seed: 1, paddles: paddles.fins() })
   running.load(Batch { recipe, seed: 2, paddles: fitted })
-  kept = filling.fill(recipe, 2).filter(bead => not is_hidden(bead.at, fitted))
+  kept = filling.fill(recipe, 2).filter(bead => not is_hidden(bead, fitted))
   expect running.engine.drum.beads == kept
   expect running.report.census.small + running.report.census.large == kept.size
 }
@@ -38,7 +33,7 @@ test "a minute after a refill, 24 spokes still hide no bead" {
   set_time_limit(10m)
   var running = Machine(Batch { recipe: opening, seed: 2, paddles: spokes() })
   for _ in 0..3600 { running.beat(1, spin_of(10.0)) }
-  expect not running.engine.drum.beads.any(bead => is_hidden(bead.at, spokes()))
+  expect not running.engine.drum.beads.any(bead => is_hidden(bead, spokes()))
 }
 
 // Level paddles, side by side, that take up all the air over a new bed at Fill 85%.
@@ -183,7 +178,7 @@ fn trial_batch(recipe: Recipe, fitted: List<Paddle>, rpm: F64) -> Batch {
 // A slow model of a trial, which has no beats. It returns the drum as it ends, and the scores.
 fn modeled_trial(batch: Batch, wanted_spin: F64) -> (Drum, List<Int>) {
   met = Barrier(batch.paddles)
-  laid = filling.fill(batch.recipe, batch.seed).filter(bead => not is_hidden(bead.at, met.fitted))
+  laid = filling.fill(batch.recipe, batch.seed).filter(bead => not is_hidden(bead, met.fitted))
   var turning = Drum(laid, angle: 0.25), spin = 0.0, turns = 0.0, scores = List<Int>()
   for twentieth in 0..=100 {
     while turns < F64(twentieth) / 20.0 {

@@ -9,9 +9,10 @@ import ./rules/batch { Batch }
 import ./rules/beads { Point, direction, point }
 import ./rules/filling { Recipe }
 import ./rules/paddles { Paddle }
+import ./rules/rpm { spin_of }
 import ./rules/trial { Trial, trial_seed }
 
-const spin = 20.0 * tau / 60.0
+const spin = spin_of(20.0)
 
 // Runs "Keep a blend" on the opening beads at 20 rpm, or gives none if that takes over `limit`.
 fn trial_within(limit: Duration, fitted: [Paddle], turns: F64 = 5.0) -> Trial? {

@@ -1,8 +1,10 @@
-// Helpers that measure the bed as someone looking at the drum would, without asking layer.stet.
+// Helpers that measure the bed as someone looking at the drum would, without asking layer.stet
+// or barrier.stet.
 import math { pi }
-import ./beads { Bead, direction, wall_radius }
+import ./beads { Bead, Point, direction, wall_radius }
 import ./drum { Drum }
 import ./neighbors { Disc, Pair }
+import ./paddles { Paddle }
 
 // A bead is deep if it's more than a sixth of the drum's width below the surface.
 const deep = 2.0 * wall_radius / 6.0
@@ -66,3 +68,11 @@ pub fn count_crushed(all: [Bead]) -> Int {
     (a.at - b.at).length() < max(a.size.radius, b.size.radius)
   })
 }
+
+// Whether a place is nearer than `distance` to some peg's center.
+pub fn is_within(distance: F64, at: Point, fitted: [Paddle]) -> Bool {
+  fitted.any(paddle => paddle.pegs.any(peg => (peg - at).length() < distance))
+}
+
+// A bead is under a paddle if its center is, and a paddle is drawn 4.4 thick.
+pub fn is_hidden(bead: Bead, fitted: [Paddle]) -> Bool { is_within(2.2, bead.at, fitted) }

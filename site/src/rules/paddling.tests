@@ -3,10 +3,11 @@ import math { tau }
 import random
 import ./barrier { Barrier }
 import ./beads { Bead, BeadSize, direction, point }
-import ./bed
+import ./bed { is_hidden, is_within }
 import ./drum { Drum }
 import ./filling { Recipe, SharePercent }
 import ./paddles { Paddle }
+import ./rpm { spin_of }
 
 // Four paddles that meet at the axle, and so seal off the drum's quarters.
 fn cross() -> List<Paddle> { Paddle(point(0.0, 0.0)).repeated(4) }
@@ -20,7 +21,7 @@ test "no bead gets out of a sealed quarter of a turning drum" {
   start = filling.fill(Recipe { fill, small }, 1)
   var tumbled = Drum(start, angle: 0.25)
   walls = Barrier(cross())
-  for _ in 0..600 { tumbled.turn(rpm * tau / 60.0, walls) }
+  for _ in 0..600 { tumbled.turn(spin_of(rpm), walls) }
   for i, bead in tumbled.beads { expect quarter_of(bead) == quarter_of(start[i]) }
 }
 
@@ -56,7 +57,7 @@ test "no bead moves in a pocket that's sealed full, whatever its shape and their
 
   // A bead that the paddle was laid over is on neither side of it.
   for i, bead in start {
-    expect sealed.beads[i].at == bead.at or is_within(3.2, bead, [stroke])
+    expect sealed.beads[i].at == bead.at or is_within(3.2, bead.at, [stroke])
   }
 }
 
@@ -101,7 +102,7 @@ fn worst_crushing(edit tumbled: Drum, fitted: [Paddle], rpms: [F64]) -> F64 {
   met = Barrier(fitted)
   var spin = 0.0, worst = 0
   for step in 0..rpms.size * 600 {
-    spin += (rpms[step / 600] * tau / 60.0 - spin).clamp(-0.03, 0.03)
+    spin += (spin_of(rpms[step / 600]) - spin).clamp(-0.03, 0.03)
     tumbled.turn(spin, met)
     if step >= 60 and step % 10 == 0 { worst = max(worst, bed.count_crushed(tumbled.beads)) }
   }
@@ -149,17 +150,13 @@ fn scribbled(seed: Int) -> List<Paddle> {
   stroke.repeated(1 + rng.below(8))
 }
 
-fn is_within(distance: F64, bead: Bead, fitted: [Paddle]) -> Bool {
-  fitted.any(paddle => paddle.pegs.any(peg => (peg - bead.at).length() < distance))
-}
-
 test "beads that start clear of drawn paddles keep their room, and stay out of them" {
   set_time_limit(20m)
   fitted = scribbled(each(1..=6))
   laid = filling.fill(Recipe { fill: 55, small: 45 }, 1)
-  var tumbled = Drum(laid.filter(bead => not is_within(2.2 + bead.size.radius, bead, fitted)))
+  var tumbled = Drum(laid.filter(bead => not is_within(2.2 + bead.size.radius, bead.at, fitted)))
   expect worst_crushing(edit tumbled, fitted, [3.0, -20.0, 0.0]) <= 1.0
-  expect tumbled.beads.count(bead => is_within(2.2, bead, fitted)) == 0
+  expect tumbled.beads.count(bead => is_hidden(bead, fitted)) == 0
 }
 
 // Three taps at the axle make these. Each slot between them narrows to nothing.
@@ -167,10 +164,10 @@ test "paddles that meet at a sharp angle don't swallow beads" {
   set_time_limit(5m)
   spokes = Paddle(point(0.0, 0.0)).repeated(24)
   laid = filling.fill(Recipe { fill: 20, small: 90 }, 1)
-  var tumbled = Drum(laid.filter(bead => not is_within(2.2 + bead.size.radius, bead, spokes)))
+  var tumbled = Drum(laid.filter(bead => not is_within(2.2 + bead.size.radius, bead.at, spokes)))
   met = Barrier(spokes)
-  for _ in 0..1200 { tumbled.turn(-20.0 * tau / 60.0, met) }
-  expect tumbled.beads.count(bead => is_within(2.2, bead, spokes)) == 0
+  for _ in 0..1200 { tumbled.turn(spin_of(-20.0), met) }
+  expect tumbled.beads.count(bead => is_hidden(bead, spokes)) == 0
 }
 
 test "beads keep their room among paddles that are drawn through the bed" {

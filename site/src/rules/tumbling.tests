@@ -1,11 +1,11 @@
 // Whole runs of a drum without paddles: it's filled, turned, stopped and left to stand.
-import math { tau }
 import random
 import ./bed
 import ./beads { direction, point }
 import ./drum { Drum }
 import ./filling { Recipe }
 import ./mixing
+import ./rpm { spin_of }
 import ./spout
 
 const steps_per_second = 60
@@ -21,7 +21,7 @@ fn Run.new(recipe: Recipe, seed: Int = 1) -> Run {
 // The motor changes speed as quickly as the page's does. Turning or stopped, there may be one
 // crushed pair for each 100 beads. Counting them is slow, so it's done on every tenth step.
 fn Run.step(edit self, rpm: F64) {
-  @spin += (rpm * tau / 60.0 - @spin).clamp(-0.03, 0.03)
+  @spin += (spin_of(rpm) - @spin).clamp(-0.03, 0.03)
   @drum.turn(@spin)
   @steps += 1
   if @steps % 10 == 0 {
