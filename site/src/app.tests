@@ -9,7 +9,7 @@ import ./rules/paddles { Paddle }
 import ./viewer {
   bars_near, bead_counts, census, color_at, colors_near, draw_floor, draw_spokes, fitted_count,
   held_line, is_blue, is_dark, is_gold, is_green, is_on, is_red, is_silver, is_turning, on_gauge,
-  open_drum, open_unseen_drum, pixel_of, point_at, run_for, shown_score, tap_at, total_turns,
+  open_drum, pixel_of, point_at, run_for, shown_score, tap_at, total_turns,
 }
 
 with test_tabs
@@ -236,7 +236,7 @@ test "Escape ends a press of any tool by any means, wherever the focus is, and t
     (Grip.finger, true),
   )
 
-  tab = open_unseen_drum()
+  tab = open_drum(:unseen)
   tab.type("Fill", "10")
   tab.type("Speed", "12")
   for tool in ["Pour small", "Pour large", "Draw paddles"] {
@@ -515,7 +515,7 @@ fn held_and_best(tab: BrowserTab) -> (F64, F64) {
 
 test "a low score in a pause resets Held, and leaves Best, the turns and the chart" {
   set_time_limit(12m)
-  tab = open_unseen_drum()
+  tab = open_drum(:unseen)
   tab.type("Fill", "10")
   tab.type("Small beads' share", "10")
   tab.type("Speed", "15")
@@ -543,7 +543,7 @@ test "a low score in a pause resets Held, and leaves Best, the turns and the cha
 
 test "Held never runs on through a low score, however often the drum is paused" {
   set_time_limit(20m)
-  tab = open_unseen_drum()
+  tab = open_drum(:unseen)
   tab.type("Fill", "10")
   tab.type("Speed", "15")
   for button in ["Scoops", "Refill blended"] { tab.click(button) }
@@ -692,7 +692,7 @@ test "once a full, fast drum has stopped, it's still full, and only its surface 
 
 test "an experiment ends Pause and Reverse, keeps Hurry and the colors, and can be undone" {
   set_time_limit(12m)
-  tab = open_unseen_drum()
+  tab = open_drum(:unseen)
   for button in ["Fins", "Pause", "Reverse", "Hurry", "All alike"] { tab.click(button) }
   for (title, beads, speed) in [
     ("Core", "2,976 small, 1,142 large", "3.0 rpm"),
@@ -712,7 +712,7 @@ test "an experiment ends Pause and Reverse, keeps Hurry and the colors, and can 
 
 test "the keys take the hand no further than the wall, where a press fits nothing" {
   set_time_limit(12m)
-  tab = open_unseen_drum()
+  tab = open_drum(:unseen)
   tab.click("Pause")
   tab.type("Copies", "1")
   tab.focus(css("canvas"))

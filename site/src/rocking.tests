@@ -2,7 +2,7 @@ import math { tau }
 import test_tabs { BrowserTab, becomes_true, css, open_blank_tab, open_tab, wait }
 import ./rules/beads { direction, point }
 import ./viewer {
-  census, color_at, held_line, is_on, is_silver, open_unseen_drum, shown_score, tap_at, total_turns,
+  census, color_at, held_line, is_on, is_silver, open_drum, shown_score, tap_at, total_turns,
 }
 
 with test_tabs
@@ -47,16 +47,9 @@ test "Rock is beside Reverse, and a laptop shows every control without scrolling
   }
 }
 
-// These tests go by the clock, and at 30 frames a second the drum loses about 3% of its time.
-fn open_timed_drum() -> BrowserTab {
-  tab = open_unseen_drum()
-  tab.set_frame_rate(50)
-  tab
-}
-
 // The drum is paused, with Fill 10%, 4 rpm and one short paddle at the top.
 fn open_marked_drum() -> BrowserTab {
-  tab = open_timed_drum()
+  tab = open_drum(:timed)
   tab.click("Pause")
   for (slider, value) in [("Fill", "10"), ("Speed", "8"), ("Copies", "1")] {
     tab.type(slider, value)
@@ -159,7 +152,7 @@ fn wait_for_total(tab: BrowserTab, turns: F64) {
 test "at 4 rpm the opening beads end five turns better mixed with Rock than without" {
   set_time_limit(30m)
   (is_rocking, lowest, highest) = each((true, 53, 70), (false, 38, 52))
-  tab = open_unseen_drum()
+  tab = open_drum(:unseen)
   tab.type("Speed", "8")
   if is_rocking { tab.click("Rock") }
   for button in ["Refill blended", "Hurry"] { tab.click(button) }
@@ -169,7 +162,7 @@ test "at 4 rpm the opening beads end five turns better mixed with Rock than with
 
 test "turning either way counts toward Held and Best, and Mill then turns the drum one way" {
   set_time_limit(20m)
-  tab = open_timed_drum()
+  tab = open_drum(:timed)
   tab.type("Speed", "15")
   for button in ["Rock", "Refill blended"] { tab.click(button) }
   wait_for_total(tab, 2.0)

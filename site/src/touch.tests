@@ -1,33 +1,15 @@
 // Fingers on the panel of a phone.
-import test_tabs { BrowserTab, css, open_blank_tab, role, wait }
+import test_tabs { BrowserTab, css, wait }
 import ./rules/beads { point }
-import ./viewer { census, finish, fitted_count, news, pixel_of }
+import ./viewer {
+  census, finish, fitted_count, is_on_trial, known_ending, news, open_drum, pixel_of,
+  start_known_trial,
+}
 
 with test_tabs
 
 const share = "Small beads' share"
 const sliders: List<Text> = ["Speed", "Copies", "Fill", share]
-
-fn open_phone() -> BrowserTab {
-  tab = open_blank_tab()
-  tab.add_gpu()
-  tab.add_touch_screen()
-  tab.set_gpu_drawing(false)
-  tab.set_frame_rate(30)
-  tab.resize(390, 800)
-  tab.visit("/")
-  wait(100ms)
-  tab
-}
-
-fn start_quick_trial(tab: BrowserTab) {
-  tab.type("Fill", "20")
-  tab.type("Speed", "15")
-  tab.click("Keep a blend")
-  wait(200ms)
-}
-
-fn is_on_trial(tab: BrowserTab) -> Bool { tab.is_visible(role(:button, "Stop")) }
 
 // Where each slider's knob is, and what it says.
 fn readings(tab: BrowserTab) -> List<Text> {
@@ -52,8 +34,8 @@ fn swipe_from(tab: BrowserTab, control: Str, x: F64) {
 
 test "a swipe that begins on a slider only scrolls the panel" {
   set_time_limit(12m)
-  tab = open_phone()
-  start_quick_trial(tab)
+  tab = open_drum(:phone)
+  start_known_trial(tab)
   for (slider, x) in [("Fill", 190.0), (share, 190.0), ("Speed", 30.0), ("Copies", 190.0)] {
     swipe_from(tab, slider, x)
     expect readings(tab) == ["15: 20.0 rpm", "4: 4", "20: 20%", "45: 45%"]
@@ -61,7 +43,7 @@ test "a swipe that begins on a slider only scrolls the panel" {
   }
 
   finish(tab)
-  expect news(tab) == "Trial 1 ended at 94% (93% to 98%). Held throughout."
+  expect news(tab) == known_ending
 }
 
 fn value_of(tab: BrowserTab, slider: Str) -> Int {
@@ -84,7 +66,7 @@ fn slide(tab: BrowserTab, slider: Str, to: Int) {
 
 test "after an interrupted touch a slider goes back, and nothing else changes" {
   set_time_limit(12m)
-  tab = open_phone()
+  tab = open_drum(:phone)
   tab.click("Keep a blend")
   for (slider, to) in [("Fill", 68), (share, 70), ("Speed", 11), ("Copies", 7)] {
     slide(tab, slider, to)
@@ -101,8 +83,8 @@ test "after an interrupted touch a slider goes back, and nothing else changes" {
 
 test "a tap on the track sets a slider, and so does a slide, as the finger lifts" {
   set_time_limit(12m)
-  tab = open_phone()
-  start_quick_trial(tab)
+  tab = open_drum(:phone)
+  start_known_trial(tab)
   tab.finger_down("Fill", x_of(tab, "Fill", 80), 10.0)
   wait(100ms)
   expect census(tab) == "1,822 small, 460 large" and is_on_trial(tab)
@@ -120,7 +102,7 @@ test "a tap on the track sets a slider, and so does a slide, as the finger lifts
 
 test "the mouse sets Speed while it's down, and refills as it's let go" {
   set_time_limit(12m)
-  tab = open_phone()
+  tab = open_drum(:phone)
   for (slider, to, while_down, after) in [
     ("Speed", 11, "the speed changed", "the speed changed"),
     ("Fill", 30, "", "the drum was refilled"),
@@ -145,7 +127,7 @@ type Gesture = swipe | interrupted_press | interrupted_slide | tap | slide | mou
 test "a slider is set by a finger that lifts, the mouse or a key, and by no other gesture" {
   set_time_limit(20m)
   (slider, low, high) = each(("Speed", 2, 13), ("Copies", 2, 7), ("Fill", 12, 35), (share, 15, 60))
-  tab = open_phone()
+  tab = open_drum(:phone)
   tab.set_frame_rate(5)
   expect tab.count(css("input")) == sliders.size
   for first in [Gesture.swipe, :interrupted_press, :interrupted_slide] {
@@ -200,7 +182,7 @@ fn try_gesture(tab: BrowserTab, gesture: Gesture, slider: Str, to: Int) {
 
 test "a finger that slides Fill away and back before it lifts changes nothing" {
   set_time_limit(12m)
-  tab = open_phone()
+  tab = open_drum(:phone)
   tab.click("Keep a blend")
   slide(tab, "Fill", 68)
   tab.finger_move("Fill", x_of(tab, "Fill", 55), 10.0)
@@ -213,9 +195,9 @@ test "a finger that slides Fill away and back before it lifts changes nothing" {
 
 test "an interrupted touch in the drum fits nothing, and a trial goes on" {
   set_time_limit(12m)
-  tab = open_phone()
+  tab = open_drum(:phone)
   tab.click("Hurry")
-  start_quick_trial(tab)
+  start_known_trial(tab)
   (from, to) = (pixel_of(tab, point(0.0, -100.0)), pixel_of(tab, point(30.0, -60.0)))
   tab.finger_down(css("canvas"), from.x, from.y)
   tab.finger_move(css("canvas"), to.x, to.y)
@@ -223,5 +205,5 @@ test "an interrupted touch in the drum fits nothing, and a trial goes on" {
   tab.cancel_touch()
   expect fitted_count(tab) == "None yet" and tab.is_disabled("Undo")
   finish(tab)
-  expect news(tab) == "Trial 1 ended at 94% (93% to 98%). Held throughout."
+  expect news(tab) == known_ending
 }

@@ -3,19 +3,11 @@ import test_tabs { BrowserTab, css, open_tab, role, wait }
 import ./rules/beads { direction, point }
 import ./viewer {
   bead_counts, census, colors_near, draw_floor, draw_spokes, finish, fitted_count, held_line, is_on,
-  news, open_drum, open_unseen_drum, point_at, run_for, shown_score, tap_at, total_turns,
+  is_on_trial, known_ending, news, open_drum, open_quick_drum, point_at, run_for, shown_score,
+  start_known_trial, tap_at, total_turns,
 }
 
 with test_tabs
-
-// With Fill 10% and 20 rpm, a trial takes 15 seconds, or 5 in a hurry.
-fn open_quick_drum() -> BrowserTab {
-  tab = open_unseen_drum()
-  tab.type("Fill", "10")
-  tab.type("Speed", "15")
-  tab.click("Hurry")
-  tab
-}
 
 const purpose = "Put a design on trial, to see how well it keeps or makes a blend. "
   + "Each result is listed here, so you can compare paddles and speeds."
@@ -121,8 +113,7 @@ test "each control that abandons a trial says why" {
   ] {
     tab.click("Keep a blend")
     for button in buttons.split(',') { tab.click(button) }
-    expect news(tab) == "A trial was abandoned because {why}."
-      and not tab.is_visible(role(:button, "Stop"))
+    expect news(tab) == "A trial was abandoned because {why}." and not is_on_trial(tab)
   }
 
   for (slider, value, why) in [
@@ -142,8 +133,7 @@ test "each control that abandons a trial says why" {
   expect fitted_count(tab) == "9 fitted"
 
   for button in ["Keep a blend", "Make a blend"] { tab.click(button) }
-  expect news(tab) == "A trial was abandoned because another trial began."
-    and tab.is_visible(role(:button, "Stop"))
+  expect news(tab) == "A trial was abandoned because another trial began." and is_on_trial(tab)
 }
 
 test "a poured bead abandons a trial, and so does Stop, and the drum goes on past five turns" {
@@ -171,11 +161,9 @@ test "a poured bead abandons a trial, and so does Stop, and the drum goes on pas
 
 test "Escape drops a stroke that's made with the mouse, and the trial goes on" {
   set_time_limit(12m)
-  tab = open_unseen_drum()
-  tab.type("Fill", "20")
-  tab.type("Speed", "15")
-  tab.click("Keep a blend")
-  wait(1s)
+  tab = open_drum(:unseen)
+  start_known_trial(tab)
+  wait(800ms)
   point_at(tab, point(0.0, -100.0))
   tab.pointer_down()
   point_at(tab, point(30.0, -60.0))
@@ -191,7 +179,7 @@ test "Escape drops a stroke that's made with the mouse, and the trial goes on" {
   tab.pointer_up()
   expect fitted_count(tab) == "None yet" and tab.is_disabled("Undo")
   finish(tab)
-  expect news(tab) == "Trial 1 ended at 94% (93% to 98%). Held throughout."
+  expect news(tab) == known_ending
   tap_at(tab, point(0.0, -100.0))
   expect fitted_count(tab) == "4 fitted"
 }
@@ -223,7 +211,7 @@ test "there's no trial at 0 rpm, or with nothing to mix, and every bead stays wh
         "There can be no trial, since these paddles would leave nothing to mix."
       }
 
-    expect is_on(tab, "Pause") and not tab.is_visible(role(:button, "Stop"))
+    expect is_on(tab, "Pause") and not is_on_trial(tab)
     expect (colors_near(tab, point(0.0, 135.0)), census(tab), shown_score(tab), held_line(tab))
       == before
   }
@@ -250,7 +238,7 @@ test "trials start from one shuffle, and the refills between them all differ" {
 
 test "24 spokes keep a blend and can't make one" {
   set_time_limit(20m)
-  tab = open_unseen_drum()
+  tab = open_drum(:unseen)
   tab.type("Speed", "12")
   tab.click("Hurry")
   draw_spokes(tab)
@@ -332,7 +320,7 @@ test "Set up again puts back a row's settings and its paddles in their sets, and
   expect census(tab) == counts and total_turns(tab) == 0.0 and shown_score(tab) >= 90
   expect ["Fill", "Small beads' share", "Speed"].map(name => tab.value(name)) == ["10", "30", "15"]
   expect is_on(tab, "Pause") and is_on(tab, "Reverse") and fitted_count(tab) == "24 fitted"
-  expect rows(tab).size == 1 and not tab.is_visible(role(:button, "Stop"))
+  expect rows(tab).size == 1 and not is_on_trial(tab)
 
   // Only the oldest set makes room for a new one.
   tap_at(tab, point(0.0, -100.0))
@@ -343,7 +331,7 @@ test "Set up again puts back a row's settings and its paddles in their sets, and
 
 test "Scoops lead a bare drum at making a blend and at keeping one, and repeat their figures" {
   set_time_limit(40m)
-  tab = open_unseen_drum()
+  tab = open_drum(:unseen)
   for button in ["Mill", "Clear", "Make a blend"] { tab.click(button) }
   wait(74s)
   expect rows(tab) == [] and charted(tab) == ["Now"]
@@ -503,7 +491,7 @@ test "the column says what it's for until it has a row, whose small print breaks
 // README.md gives this as its example.
 test "Mill makes a blend with its scoops, and not without them" {
   set_time_limit(20m)
-  tab = open_unseen_drum()
+  tab = open_drum(:unseen)
   for button in ["Mill", "Hurry"] { tab.click(button) }
   run_trial(tab, "Make a blend")
   expect news(tab) == "Trial 1 ended at 83% (82% to 85%). Blended at 1.35 turns."
@@ -514,7 +502,7 @@ test "Mill makes a blend with its scoops, and not without them" {
 
 test "at Fill 20% and 20 rpm, Scoops lose a blend for a while, and a bare drum makes one" {
   set_time_limit(12m)
-  tab = open_unseen_drum()
+  tab = open_drum(:unseen)
   tab.type("Fill", "20")
   tab.type("Speed", "15")
   for button in ["Hurry", "Scoops"] { tab.click(button) }
@@ -529,11 +517,9 @@ test "at Fill 20% and 20 rpm, Scoops lose a blend for a while, and a bare drum m
 
 test "a click on the ring, a drag from beyond it and a right click fit nothing, and a trial goes on" {
   set_time_limit(12m)
-  tab = open_unseen_drum()
-  tab.type("Fill", "20")
-  tab.type("Speed", "15")
-  for button in ["Hurry", "Keep a blend"] { tab.click(button) }
-  wait(500ms)
+  tab = open_drum(:unseen)
+  tab.click("Hurry")
+  start_known_trial(tab)
   tap_at(tab, point(166.0, 0.0))
   tab.point_at(css("canvas"), 2.0, 2.0)
   tab.pointer_down()
@@ -543,5 +529,5 @@ test "a click on the ring, a drag from beyond it and a right click fit nothing, 
   tab.right_click(css("canvas"))
   expect fitted_count(tab) == "None yet" and tab.is_disabled("Undo")
   finish(tab)
-  expect news(tab) == "Trial 1 ended at 94% (93% to 98%). Held throughout."
+  expect news(tab) == known_ending
 }

@@ -3,25 +3,35 @@ import math { tau }
 import test_tabs { BrowserTab, TestColor, css, open_blank_tab, role, wait }
 import ./rules/beads { Point, direction, point }
 
-pub fn open_drum() -> BrowserTab {
+// Painting is most of a test's time, so only `drawn` has a large window and draws the drum. At 30
+// frames a second the drum loses about 3% of its time, so a test that goes by the clock uses
+// `timed`, where it keeps up.
+pub table Screen | width: Int | height: Int | frame_rate: Int? | has_touch: Bool {
+  drawn          | 900        | 570         | none             | false
+  unseen         | 360        | 600         | 30               | false
+  timed          | 360        | 600         | 50               | false
+  phone          | 390        | 800         | 30               | true
+}
+
+// Opens the page with a GPU, and waits for its first few frames.
+pub fn open_drum(screen: Screen = :drawn) -> BrowserTab {
   tab = open_blank_tab()
   tab.add_gpu()
-  tab.resize(900, 570)
+  if screen.has_touch { tab.add_touch_screen() }
+  if screen != :drawn { tab.set_gpu_drawing(false) }
+  if screen.frame_rate is some(rate) { tab.set_frame_rate(rate) }
+  tab.resize(screen.width, screen.height)
   tab.visit("/")
-  wait(50ms)
+  wait(if screen == :drawn { 50ms } else { 100ms })
   tab
 }
 
-// Painting is most of a test's time. So the window is a phone's, the drum isn't drawn, and there
-// are just enough frames for it to keep up.
-pub fn open_unseen_drum() -> BrowserTab {
-  tab = open_blank_tab()
-  tab.add_gpu()
-  tab.set_gpu_drawing(false)
-  tab.set_frame_rate(30)
-  tab.resize(360, 600)
-  tab.visit("/")
-  wait(100ms)
+// With Fill 10% and 20 rpm, a trial takes 15 seconds, or 5 in a hurry.
+pub fn open_quick_drum() -> BrowserTab {
+  tab = open_drum(:unseen)
+  tab.type("Fill", "10")
+  tab.type("Speed", "15")
+  tab.click("Hurry")
   tab
 }
 
@@ -82,11 +92,23 @@ pub fn fitted_count(tab: BrowserTab) -> Text { tab.texts(css(".fitted"))[0] }
 
 pub fn news(tab: BrowserTab) -> Text { tab.texts(css(".trials > [role=status]")).join("") }
 
+pub fn is_on_trial(tab: BrowserTab) -> Bool { tab.is_visible(role(:button, "Stop")) }
+
+// Unless it's disturbed, this trial ends with `known_ending`.
+pub fn start_known_trial(tab: BrowserTab) {
+  tab.type("Fill", "20")
+  tab.type("Speed", "15")
+  tab.click("Keep a blend")
+  wait(200ms)
+}
+
+pub const known_ending = "Trial 1 ended at 94% (93% to 98%). Held throughout."
+
 pub fn finish(tab: BrowserTab) {
-  expect tab.is_visible(role(:button, "Stop"))
+  expect is_on_trial(tab)
   for _ in 0..300 {
     wait(300ms)
-    if not tab.is_visible(role(:button, "Stop")) { return }
+    if not is_on_trial(tab) { return }
   }
 
   panic("the trial didn't end")
