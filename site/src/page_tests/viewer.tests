@@ -1,7 +1,7 @@
 // Helpers that open the page, touch it and read its picture.
 import math { tau }
 import test_tabs { BrowserTab, TestColor, css, open_blank_tab, role, wait }
-import ./rules/beads { Point, direction, point }
+import ../rules/beads { Point, direction, point }
 
 // Painting is most of a test's time, so only `drawn` has a large window and draws the drum. At 30
 // frames a second the drum loses about 3% of its time, so a test that goes by the clock uses
@@ -112,6 +112,11 @@ pub fn finish(tab: BrowserTab) {
   }
 
   panic("the trial didn't end")
+}
+
+pub fn run_trial(tab: BrowserTab, button: Str) {
+  tab.click(button)
+  finish(tab)
 }
 
 pub fn is_on(tab: BrowserTab, button: Str) -> Bool {

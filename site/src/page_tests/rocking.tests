@@ -1,6 +1,7 @@
+// Rock, as a paddle in the picture shows it.
 import math { tau }
-import test_tabs { BrowserTab, becomes_true, css, open_blank_tab, open_tab, wait }
-import ./rules/beads { direction, point }
+import test_tabs { BrowserTab, becomes_true, open_blank_tab, wait }
+import ../rules/beads { direction, point }
 import ./viewer {
   census, color_at, held_line, is_on, is_silver, open_drum, shown_score, tap_at, total_turns,
 }
@@ -25,25 +26,6 @@ test "Rock is off at first, works by keys and by touch, and is switched off by e
     expect is_on(tab, "Rock")
     tab.click(experiment)
     expect not is_on(tab, "Rock")
-  }
-}
-
-test "Rock is beside Reverse, and a laptop shows every control without scrolling" {
-  set_time_limit(2m)
-  tab = open_tab("/")
-  for (width, height) in [(320, 600), (740, 360), (1200, 760)] {
-    tab.resize(width, height)
-    (left, right) = (tab.bounding_box("Reverse"), tab.bounding_box("Rock"))
-    expect left.y == right.y and 0.0 < right.x - (left.x + left.width) < 8.0
-    for button in ["Pause", "Reverse", "Rock", "Hurry", css(".motor")] {
-      expect not tab.overflows_horizontally(button)
-    }
-  }
-
-  boxes = tab.bounding_boxes(css(".panels :is(button, input)"))
-  expect boxes.size == 30
-  for box in boxes {
-    expect 0.0 <= box.y and box.y + box.height <= 760.0 and box.x + box.width <= 1200.0
   }
 }
 

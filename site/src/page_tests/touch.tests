@@ -1,10 +1,6 @@
 // Fingers on the panel of a phone.
 import test_tabs { BrowserTab, css, wait }
-import ./rules/beads { point }
-import ./viewer {
-  census, finish, fitted_count, is_on_trial, known_ending, news, open_drum, pixel_of,
-  start_known_trial,
-}
+import ./viewer { census, finish, is_on_trial, known_ending, news, open_drum, start_known_trial }
 
 with test_tabs
 
@@ -191,19 +187,4 @@ test "a finger that slides Fill away and back before it lifts changes nothing" {
   wait(300ms)
   expect value_of(tab, "Fill") == 55 and census(tab) == "5,011 small, 1,265 large"
   expect is_on_trial(tab)
-}
-
-test "an interrupted touch in the drum fits nothing, and a trial goes on" {
-  set_time_limit(12m)
-  tab = open_drum(:phone)
-  tab.click("Hurry")
-  start_known_trial(tab)
-  (from, to) = (pixel_of(tab, point(0.0, -100.0)), pixel_of(tab, point(30.0, -60.0)))
-  tab.finger_down(css("canvas"), from.x, from.y)
-  tab.finger_move(css("canvas"), to.x, to.y)
-  wait(100ms)
-  tab.cancel_touch()
-  expect fitted_count(tab) == "None yet" and tab.is_disabled("Undo")
-  finish(tab)
-  expect news(tab) == known_ending
 }

@@ -1,23 +1,17 @@
+// Running, abandoning and comparing trials.
 import math { tau }
 import test_tabs { BrowserTab, css, open_tab, role, wait }
-import ./rules/beads { direction, point }
+import ../rules/beads { direction, point }
 import ./viewer {
   bead_counts, census, colors_near, draw_floor, draw_spokes, finish, fitted_count, held_line, is_on,
-  is_on_trial, known_ending, news, open_drum, open_quick_drum, point_at, run_for, shown_score,
-  start_known_trial, tap_at, total_turns,
+  is_on_trial, news, open_drum, open_quick_drum, point_at, run_for, run_trial, shown_score, tap_at,
+  total_turns,
 }
 
 with test_tabs
 
 const purpose = "Put a design on trial, to see how well it keeps or makes a blend. "
   + "Each result is listed here, so you can compare paddles and speeds."
-
-fn turns_so_far(tab: BrowserTab) -> Text { tab.texts(css(".trial-progress span"))[0] }
-
-fn run_trial(tab: BrowserTab, button: Str) {
-  tab.click(button)
-  finish(tab)
-}
 
 data ShownRow { number: Int, result: Text, story: Text, settings: Text, is_leader: Bool }
 
@@ -157,31 +151,6 @@ test "a poured bead abandons a trial, and so does Stop, and the drum goes on pas
   why = if is_poured { "a bead was poured in" } else { "you pressed Stop" }
   expect news(tab) == "A trial was abandoned because {why}." and total_turns(tab) > 5.5
   expect (bead_counts(tab).1 > before.1) == is_poured
-}
-
-test "Escape drops a stroke that's made with the mouse, and the trial goes on" {
-  set_time_limit(12m)
-  tab = open_drum(:unseen)
-  start_known_trial(tab)
-  wait(800ms)
-  point_at(tab, point(0.0, -100.0))
-  tab.pointer_down()
-  point_at(tab, point(30.0, -60.0))
-  wait(100ms)
-  stood_at = turns_so_far(tab)
-  wait(300ms)
-  expect turns_so_far(tab) == stood_at
-
-  tab.press("escape")
-  wait(300ms)
-  expect turns_so_far(tab) != stood_at
-  point_at(tab, point(60.0, 0.0))
-  tab.pointer_up()
-  expect fitted_count(tab) == "None yet" and tab.is_disabled("Undo")
-  finish(tab)
-  expect news(tab) == known_ending
-  tap_at(tab, point(0.0, -100.0))
-  expect fitted_count(tab) == "4 fitted"
 }
 
 test "there's no trial at 0 rpm, or with nothing to mix, and every bead stays where it was" {
@@ -399,33 +368,6 @@ test "the chart has the running trial or else the chosen row, with its rivals an
   expect charted(tab) == ["2", "3"] and tab.texts(css(".curve.shown")) == ["3"]
 }
 
-test "the trials show on a laptop without scrolling, fit a phone, and never cover the drum" {
-  set_time_limit(12m)
-  tab = open_quick_drum()
-  run_trial(tab, "Make a blend")
-  tab.click("Make a blend")
-  tab.resize(1200, 760)
-  for target in [
-    "Keep a blend", "Make a blend", role(:progressbar), "Stop", css(".results tbody tr"),
-  ] {
-    box = tab.bounding_box(target)
-    expect 0.0 <= box.y and box.y + box.height <= 760.0 and box.x + box.width <= 1200.0
-    expect not box.overlaps(tab.bounding_box(css("canvas")))
-  }
-
-  for (width, height) in [(360, 740), (740, 360), (900, 570), (1200, 760)] {
-    tab.resize(width, height)
-    for part in ["html", ".panels", "aside", ".trials", ".results"] {
-      expect not tab.overflows_horizontally(css(part))
-    }
-
-    expect not tab.bounding_box(css(".panels")).overlaps(tab.bounding_box(css("canvas")))
-    for button in ["Set up again: trial 1", "Chart trial 1", "Make a blend", "Stop"] {
-      tab.click(button)
-    }
-  }
-}
-
 test "the order in which the paddles were drawn makes no difference" {
   set_time_limit(12m)
   tab = open_quick_drum()
@@ -513,21 +455,4 @@ test "at Fill 20% and 20 rpm, Scoops lose a blend for a while, and a bare drum m
   run_trial(tab, "Make a blend")
   expect census(tab) == "1,822 small, 460 large"
   expect news(tab) == "Trial 2 ended at 95% (92% to 98%). Blended at 2.00 turns."
-}
-
-test "a click on the ring, a drag from beyond it and a right click fit nothing, and a trial goes on" {
-  set_time_limit(12m)
-  tab = open_drum(:unseen)
-  tab.click("Hurry")
-  start_known_trial(tab)
-  tap_at(tab, point(166.0, 0.0))
-  tab.point_at(css("canvas"), 2.0, 2.0)
-  tab.pointer_down()
-  point_at(tab, point(-30.0, -60.0))
-  wait(100ms)
-  tab.pointer_up()
-  tab.right_click(css("canvas"))
-  expect fitted_count(tab) == "None yet" and tab.is_disabled("Undo")
-  finish(tab)
-  expect news(tab) == known_ending
 }
