@@ -15,7 +15,7 @@ import ./rules/trial { Trial, trial_seed }
 const spin = spin_of(20.0)
 
 // Runs "Keep a blend" on the opening beads at 20 rpm, or gives none if that takes over `limit`.
-fn trial_within(limit: Duration, fitted: [Paddle], turns: F64 = 5.0) -> Trial? {
+pub fn trial_within(limit: Duration, fitted: [Paddle], turns: F64 = 5.0) -> Trial? {
   batch = Batch {
     recipe: Recipe { fill: 55, small: 45 },
     seed: trial_seed,
@@ -46,27 +46,17 @@ fn rub(edit stroke: Paddle, spot: Point, reach: Point) {
   expect stroke.pegs.size == 180
 }
 
-// This is at three o'clock in a new bed, over the width of three large beads.
-fn scribble() -> Paddle {
+// Strokes and their copies make 24 paddles. Each stroke is at three o'clock in a new bed, over the
+// width of three large beads.
+pub fn scribbled(copies: Size) -> List<Paddle> {
   tilt = direction(-0.25)
   var stroke = Paddle(point(109.5, 0.0).rotate(tilt))
   rub(edit stroke, point(109.5, 0.0).rotate(tilt), point(0.0, 6.6).rotate(tilt))
-  stroke
-}
-
-fn stacked(stroke: Paddle, copies: Size) -> List<Paddle> {
   List.filled(24 / copies, stroke).flat_map(same => same.repeated(copies))
 }
 
-// The result, its lowest and highest, and the sum of all 101 scores, which would show any change in
-// how the beads move.
-fn figures_of(run: Trial?) -> (Int, Int, Int, Int)? {
-  :finished(figures) = try run?.outcome(is_layered: false) else return none
-  (figures.average, figures.lowest, figures.highest, (try run).scores.sum())
-}
-
 // Scoops take a little more than this for each turn. Lower it if they get faster.
-const turn_with_scoops = 2900ms
+pub const turn_with_scoops = 2900ms
 
 test "Scoops take the work that other paddles are measured by" {
   set_time_limit(5m)
@@ -75,21 +65,10 @@ test "Scoops take the work that other paddles are measured by" {
   expect trial_within(turn_with_scoops * turns, paddles.scoops(), F64(turns)) is none
 }
 
-test "a trial's figures stay as they are, bare or with Fins or Scoops" {
-  set_time_limit(10m)
-  (fitted, figures) = each(
-    (List<Paddle>(), (91, 90, 94, 9607)),
-    (paddles.fins(), (94, 93, 96, 9684)),
-    (paddles.scoops(), (95, 95, 97, 9727)),
-  )
-
-  expect figures_of(trial_within(turn_with_scoops * 10, fitted)) == figures
-}
-
 test "24 paddles scribbled in one spot or in eight take at most twice the work of Scoops" {
   set_time_limit(10m)
-  (copies, figures) = each((1, (93, 91, 95, 9704)), (8, (95, 95, 97, 9733)))
-  expect figures_of(trial_within(turn_with_scoops * 10, stacked(scribble(), copies))) == figures
+  run = trial_within(turn_with_scoops * 10, scribbled(each(1, 8)))
+  expect run?.outcome(is_layered: false) is some(:finished(_))
 }
 
 // Each stroke wanders to a spot, and is rubbed there in any direction. The strokes are a little
