@@ -126,3 +126,19 @@ test "Escape drops a stroke that's made with the mouse, and the trial goes on" {
   tap_at(tab, point(0.0, -100.0))
   expect fitted_count(tab) == "4 fitted"
 }
+
+test "after Escape a finger keeps the hand from any other, until it lifts or is interrupted" {
+  set_time_limit(2m)
+  tab = open_tab("/")
+  put_down(tab, :finger, point(0.0, -100.0))
+  tab.press("escape")
+  second = pixel_of(tab, point(80.0, 0.0))
+  tab.finger_down(css("canvas"), second.x, second.y, finger: 2)
+  tab.finger_up(finger: 2)
+  for _ in 0..2 { tab.press_in(css("canvas"), "enter") }
+  if each(true, false) { tab.finger_up() } else { tab.cancel_touch() }
+  expect fitted_count(tab) == "None yet"
+
+  for _ in 0..2 { tab.press_in(css("canvas"), "enter") }
+  expect fitted_count(tab) == "4 fitted"
+}

@@ -22,13 +22,15 @@ var tool = Tool.pen
 // This is as the viewer sees it, so it doesn't turn with the drum.
 var seen_at: Point? = none
 
-// What's pressing the hand down. Any other finger is ignored until it lifts.
-type Holder = pointer(id: Int) | keys
-var holder: Holder? = none
+// What has the hand. After Escape a pointer is `dropped`: it keeps the hand until it lifts, but
+// does nothing with it.
+type Grip = free | keys | pointer(id: Int) | dropped(id: Int)
+var grip = Grip.free
 
-// After Escape a pointer still has the hand until it lifts, but does nothing with it.
-var is_dropped = false
-live is_down = @holder is not none and not @is_dropped
+live is_down = @grip is :keys | :pointer(_)
+
+// While a pointer has the hand, the keys and any other finger are ignored.
+live pointer_id: Int? = if @grip is :pointer(id) | :dropped(id) { id } else { none }
 
 live keys_at = if @seen_at is some(at) and at.length() < reach { at } else { resting_place }
 
@@ -36,7 +38,7 @@ fn place(angle: F64) -> Point? { @seen_at?.rotate(direction(-angle)) }
 
 pub fn preview(angle: F64) -> List<Paddle> {
   at = place(angle) else return []
-  if @tool == :pen and @holder is none and is_inside(at) { workshop.preview(at) } else { [] }
+  if @tool == :pen and @grip == :free and is_inside(at) { workshop.preview(at) } else { [] }
 }
 
 // What's being poured, and where.
@@ -45,28 +47,32 @@ pub fn pouring(angle: F64) -> (BeadSize, Point)? {
 }
 
 pub fn press(event: PointerEvent, angle: F64) {
-  if event.button != 0 or @holder is some(:pointer(_)) { return }
-  lift(:keys)
+  if event.button != 0 or @pointer_id is not none { return }
+  lift_keys()
   move(event, angle)
   put_down(:pointer(event.id), angle)
 }
 
 pub fn move(event: PointerEvent, angle: F64) {
-  if @holder is some(held_by) and held_by != :pointer(event.id) { return }
+  if @grip != :free and @pointer_id != event.id { return }
   move_to(stage.place_of(event.x, event.y, event.width, event.height), angle)
 }
 
-pub fn release(event: PointerEvent) { lift(:pointer(event.id)) }
+pub fn release(event: PointerEvent) {
+  if @pointer_id == event.id { end_press(:lifted) }
+}
 
-pub fn cancel(event: PointerEvent) { snatch(:pointer(event.id)) }
+pub fn cancel(event: PointerEvent) {
+  if @pointer_id == event.id { end_press(:interrupted) }
+}
 
 pub fn leave() {
-  if @holder is none { @seen_at = none }
+  if @grip == :free { @seen_at = none }
 }
 
 // One press puts the hand down and the next lifts it, so that no two keys have to be held at once.
 pub fn press_key(event: KeyEvent, angle: F64) {
-  if event.ctrl or event.alt or event.meta or @holder is some(:pointer(_)) { return }
+  if event.ctrl or event.alt or event.meta or @pointer_id is not none { return }
   match event.key {
     "ArrowLeft" => nudge(point(-1.0, 0.0), angle)
     "ArrowRight" => nudge(point(1.0, 0.0), angle)
@@ -84,12 +90,11 @@ task drop_at_escape {
   run while @is_down
 
   await Window.wait_for_key("Escape")
-  workshop.cancel()
-  if @holder is some(:keys) { @holder = none } else { @is_dropped = true }
+  end_press(:escaped)
 }
 
 pub fn lose_focus() {
-  lift(:keys)
+  lift_keys()
   leave()
 }
 
@@ -99,7 +104,7 @@ fn nudge(way: Point, angle: F64) {
 }
 
 fn toggle(angle: F64) {
-  if @holder is not none { return lift(:keys) }
+  if @grip == :keys { return end_press(:lifted) }
   move_to(@keys_at, angle)
   put_down(:keys, angle)
 }
@@ -109,22 +114,21 @@ fn move_to(seen: Point, angle: F64) {
   if place(angle) is some(at) { workshop.extend_to(at) }
 }
 
-fn put_down(held_by: Holder, angle: F64) {
-  (@holder, @is_dropped) = (held_by, false)
+fn put_down(held_by: Grip, angle: F64) {
+  @grip = held_by
   if @tool == :pen and place(angle) is some(at) and at.length() < reach { workshop.begin(at) }
 }
 
-fn lift(held_by: Holder) {
-  if @holder != held_by { return }
-  @holder = none
-  workshop.finish()
+fn lift_keys() {
+  if @grip == :keys { end_press(:lifted) }
 }
 
-// Lifts the hand, and throws its stroke away.
-fn snatch(held_by: Holder) {
-  if @holder != held_by { return }
-  @holder = none
-  workshop.cancel()
+type Ending = lifted | interrupted | escaped
+
+// Every press ends here. Only a hand that's lifted keeps its stroke.
+fn end_press(ending: Ending) {
+  if ending == :lifted { workshop.finish() } else { workshop.cancel() }
+  @grip = if ending == :escaped and @grip is :pointer(id) { :dropped(id) } else { :free }
 }
 
 // The style sheet shows these while the keys are in use.
