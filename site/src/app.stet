@@ -47,15 +47,22 @@ task find_gpu {
   }
 }
 
+// Frames come a little early or late. With nothing in hand, those of a 60 Hz screen would fall just
+// where a beat is due, and get none or two in turn. A quarter of a step keeps them clear of that,
+// and those of a 120 Hz screen too.
+const time_in_hand = step_seconds / 4.0
+
+// A frame gets two beats at most, so a computer that can't keep up runs in slow motion. After such
+// a frame, the same quarter is left in hand.
+const most_time_saved = 2.0 * step_seconds + time_in_hand
+
 // The beads are kept on the CPU, so they only pause while there's no GPU.
 task play {
   var drum = Machine(hopper.batch), ring = Ring()
-  var last_frame = await Window.next_frame(), unspent = step_seconds / 4.0
+  var last_frame = await Window.next_frame(), unspent = time_in_hand
   loop {
     now = await Window.next_frame()
-
-    // The gap is limited, so a computer that can't keep up runs in slow motion.
-    unspent = min(unspent + (now - last_frame) / 1000.0, 2.25 * step_seconds)
+    unspent = min(unspent + (now - last_frame) / 1000.0, most_time_saved)
     last_frame = now
     canvas = @screen else continue
     if @has_gpu != true { continue }

@@ -9,7 +9,7 @@ import ./replay { Replay }
 import ./rules/barrier { is_under }
 import ./rules/batch { Batch }
 import ./rules/beads { BeadSize, Point }
-import ./rules/drive { Rocking }
+import ./rules/drive { Rocking, top_setting }
 import ./rules/drum { Drum }
 import ./rules/flow { step_seconds }
 import ./rules/logbook { Logbook }
@@ -226,7 +226,7 @@ pub fn Machine.beat(edit self, steps: Int, wanted_spin: F64) {
 
   // Rocking never creeps. No pace or speed moves the ends, or takes the drum far past one.
   claim identical(@motor.swing?.ends, old @motor.swing?.ends)
-  claim if old @is_near_ends() and wanted_spin.abs() <= 2.095 { @is_near_ends() }
+  claim if old @is_near_ends() and wanted_spin.abs() <= top_setting { @is_near_ends() }
   claim if steps == 0 { identical(@motion(), old @motion()) }
 
   if @trial is some(run) and (run.is_over() or run.spin != wanted_spin) { @trial = none }
@@ -268,7 +268,7 @@ fn Machine.step(edit self, wanted_spin: F64) {
   claim (@trial is none) == (old @trial is none)
 
   claim identical(@motor.swing?.ends, old @motor.swing?.ends)
-  claim if old @is_near_ends() and wanted_spin.abs() <= 2.095 { @is_near_ends() }
+  claim if old @is_near_ends() and wanted_spin.abs() <= top_setting { @is_near_ends() }
 
   claim @motor.has_steered_from(old @motor, old @engine.drum.angle)
   claim if @trial is none { @motor.has_eased_from(old @motor, wanted_spin) }

@@ -1,11 +1,8 @@
 // The motor, which eases the drum toward the chosen speed, and rocks it. `angle` is always how far
 // the drum has turned.
-import ./drive { Rocking }
+import ./drive { Rocking, spin_change, top_setting, top_spin }
 import ./flow { step_seconds }
-import ./swing { Swing, begins_at, can_stop_near, step_stays_near }
-
-// The motor changes its spin by at most this much in a step, so that it starts and stops smoothly.
-const spin_change = 0.03
+import ./swing { Swing, begins_at, can_stop_near, farthest_start, step_stays_near }
 
 // `spin` is how fast the drum is going. There's a `swing` just while Rock is on.
 pub type Motor { pub readonly spin: F64 = 0.0, pub readonly swing: Swing? = none }
@@ -24,14 +21,14 @@ pub fn Motor.rock(edit self, wanted: Rocking?, angle: F64) {
 
 // Sets the spin for the drum's next step. A swing takes only its speed from `wanted_spin`.
 pub fn Motor.step(edit self, wanted_spin: F64, angle: F64) {
-  claim if old @is_near_ends(angle) and wanted_spin.abs() <= 2.095 {
+  claim if old @is_near_ends(angle) and wanted_spin.abs() <= top_setting {
     @is_near_ends(angle + @spin * step_seconds)
   }
 
   var aim = wanted_spin
   if edit @swing is some(swing) { aim = swing.steer(angle, wanted_spin.abs()) }
   proof {
-    if old @is_near_ends(angle) and wanted_spin.abs() <= 2.095 and @swing is some(swing) {
+    if old @is_near_ends(angle) and wanted_spin.abs() <= top_setting and @swing is some(swing) {
       step_stays_near(swing.ends, angle, @spin, aim)
     }
   }
@@ -46,7 +43,7 @@ pub spec fn Motor.is_near_ends(self, angle: F64) -> Bool {
 pub spec fn Motor.is_at_first_swing(self, angle: F64) -> Bool {
   swing = @swing else return true
   begins_at(swing, angle, swing.request.is_reversed)
-    and if @spin.abs() <= 2.1 and angle.abs() <= 1e9 { @is_near_ends(angle) }
+    and if @spin.abs() <= top_spin and angle.abs() <= farthest_start { @is_near_ends(angle) }
 }
 
 // A swing turns back just when it has reached the end that it was heading for.

@@ -1,7 +1,7 @@
 // Which way a rocking drum is driven. Angles are the drum's own, in radians clockwise, and don't
 // wrap around.
 import math { pi }
-import ./drive { Rocking }
+import ./drive { Rocking, spin_change, top_setting, top_spin }
 import ./flow { step_seconds }
 
 part proofs/swing
@@ -48,15 +48,30 @@ pub spec fn begins_at(swing: Swing, angle: F64, is_reversed: Bool) -> Bool {
     and identical(far, if is_reversed { angle - pi } else { angle + pi })
 }
 
+// A larger angle is rounded more coarsely, and at last a step would be lost in it. So the claims
+// are for rocking that begins within `farthest_start`, which is over 100 million turns. The far end
+// is half a turn beyond that, so the ends get a looser bound.
+pub const farthest_start = 1e9
+const farthest_end = 2.0 * farthest_start
+
+// This is just under the quarter of a turn that README.md promises, so it doesn't follow the motor.
+const most_past_end = 1.5
+
+// The motor slows the drum by this many radians a second in each second.
+const braking = spin_change / step_seconds
+
+// How far the drum goes on while the motor stops it.
+spec fn run_on(spin: F64) -> F64 { spin * spin / (2.0 * braking) }
+
 // The drum is within a quarter of a turn of the arc between its ends, and slow enough to stop
-// there. The motor slows it by 1.8 radians a second in each second, and 2.1 is just over 20 rpm.
+// there.
 pub spec fn can_stop_near(ends: Ends, angle: F64, spin: F64) -> Bool {
   (forward, backward) = (max(spin, 0.0), min(spin, 0.0))
-  -2e9 <= ends.low < ends.high <= 2e9
-    and -2.1 <= spin <= 2.1
-    and ends.low - 1.5 <= angle <= ends.high + 1.5
-    and angle + forward * forward / 3.6 <= ends.high + 1.5
-    and angle - backward * backward / 3.6 >= ends.low - 1.5
+  -farthest_end <= ends.low < ends.high <= farthest_end
+    and -top_spin <= spin <= top_spin
+    and ends.low - most_past_end <= angle <= ends.high + most_past_end
+    and angle + run_on(forward) <= ends.high + most_past_end
+    and angle - run_on(backward) >= ends.low - most_past_end
 }
 
 test "a swing goes half a turn the chosen way, and turns back just at its ends" {
